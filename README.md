@@ -1,0 +1,3 @@
+# Wind Tunnel Run Order
+
+An HTTP service that gives a wind tunnel crew its next run and the parts changes for it.
