@@ -1,14 +1,22 @@
 // Accounts and their roles. Nobody signs up by themselves: an admin adds each person.
+import error
 import json { Json }
-import server/http { Anyone, Created, NoLimit, Reply, Request, Response, Staff }
+import server/account
+import server/http { Anyone, Created, NoLimit, Reply, Request, Response, SignedIn, Staff }
 import server/members
 import server/verbs { Verbs }
 import ./state { database, Role }
 
 pub fn add_routes(edit router: http.Router<Text>) {
+  router.write("POST /logout", log_out)
+  router.read("GET /crew", list_people)
+  router.write("PUT /crew/:id/roles", set_roles)
+  router.write("DELETE /crew/:id", remove_person)
+
   // These hash a password, so they get a longer time limit.
   router.with(members.slow, group => {
     group.write("POST /login", log_in)
+    group.write("POST /password", change_password)
     group.write("POST /crew", add_person)
   })
 }
@@ -16,6 +24,23 @@ pub fn add_routes(edit router: http.Router<Text>) {
 // server/members limits the rate of logins itself.
 fn log_in(_: Anyone<NoLimit>, request: Request) -> Response {
   members.log_in_by_name(request, database)
+}
+
+fn log_out(caller: SignedIn<Text>, request: Request) -> Response {
+  members.log_out(request, caller, database)
+}
+
+data PasswordChange is Json { old_password: account.Password, new_password: account.Password }
+
+fn change_password(caller: SignedIn<Text>, request: Request, change: PasswordChange) -> Response {
+  members.new_password(
+    request,
+    caller,
+    change.old_password,
+    change.new_password,
+    database,
+    (_, member) => member.to_response(),
+  )
 }
 
 type Roles = List<Role> where it.size == Set.of(it).size, "can't repeat a role"
@@ -29,5 +54,40 @@ fn add_person(admin: Staff<Text>, request: Request, new: NewPerson) -> Response 
     member = members.add_account(edit tx, new.name, password, database)
     state.roles.insert(member.id, new.roles)
     Created(Person { id: member.id, name: member.name, roles: new.roles }).respond()
+  })
+}
+
+data People is Json { people: List<Person> }
+
+fn list_people(_: Staff<Text>, request: Request) -> People {
+  accounts = database.members().list().items
+  database.read(request, state => {
+    People {
+      people: accounts.map(member => {
+        Person { id: member.id, name: member.name, roles: state.roles.get(member.id) else [] }
+      }),
+    }
+  })
+}
+
+data NewRoles is Json { roles: Roles }
+
+fn set_roles(admin: Staff<Text>, request: Request, id: Str, new: NewRoles) -> Response {
+  database.write(request, admin, (state, tx) => {
+    member = error.found(tx.members.get(id))
+    state.roles.put(id, new.roles)
+    http.json_of(200, Person { id, name: member.name, roles: new.roles })
+  })
+}
+
+fn remove_person(admin: Staff<Text>, request: Request, id: Str) -> Response {
+  database.write(request, admin, (state, tx) => {
+    if id == tx.user_id {
+      fail error.conflict("You can't remove yourself.", code: "own_account")
+    }
+
+    members.remove_account(edit tx, id, members.as_staff(admin), database)
+    state.roles.remove(id)
+    http.empty(204)
   })
 }

@@ -36,3 +36,33 @@ test "only an admin adds people, and they outlast a crash" {
     expect anonymous().post("/crew", new_person("max", [])).status() == 401
   })
 }
+
+test "an admin changes someone's roles, and removes them" {
+  with_server(() => {
+    admin = log_in("admin")
+    id = admin.post("/crew", new_person("eve", ["engineer"])).text_at("id")
+    eve = log_in("eve")
+    expect eve.put("/crew/{id}/roles", `{"roles":["operator"]}`).status() == 403
+    expect admin.put("/crew/{id}/roles", `{"roles":["mechanic"]}`).status() == 200
+    expect admin.put("/crew/nobody/roles", `{"roles":[]}`).status() == 404
+    people = admin.get("/crew")
+    expect people.json_at("people.1.roles") == `["mechanic"]`
+
+    expect admin.delete("/crew/{people.text_at("people.0.id")}").text_at("error") == "own_account"
+    expect admin.delete("/crew/{id}").status() == 204
+    expect admin.delete("/crew/{id}").status() == 404
+    expect eve.post("/logout", "").status() == 401
+  })
+}
+
+test "people change their own password, and log out" {
+  with_server(() => {
+    change = `{"old_password":"admin password","new_password":"a better password"}`
+    expect log_in("admin").post("/password", change).status() == 200
+    expect try_log_in("admin", "admin password").status() == 401
+
+    admin = as_user("admin").with_login(try_log_in("admin", "a better password"))
+    expect admin.post("/logout", "").status() == 204
+    expect admin.get("/crew").status() == 401
+  })
+}
