@@ -8,11 +8,13 @@ import server/config
 import server/http
 import server/members
 import server/saved_state
+import ./catalog
 import ./crew
 import ./state { admin_role, database }
 
 fn add_routes(edit router: http.Router<Text>) {
   crew.add_routes(edit router)
+  catalog.add_routes(edit router)
   router.health("/healthz", () => true)
 }
 

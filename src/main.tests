@@ -20,6 +20,52 @@ fn new_person(name: Str, roles: List<Text>) -> Text {
   json.object().put("name", name).put("password", "{name} password").put("roles", roles).finish()
 }
 
+fn hire(admin: TestClient, name: Str, role: Str) -> TestClient {
+  expect admin.post("/crew", new_person(name, [role])).status() == 201
+  log_in(name)
+}
+
+// Each part takes as long to remove as to fit.
+fn design(slot: Str, minutes: Int, covers: List<Text> = []) -> Text {
+  json.object()
+    .put("slot", slot)
+    .put("covers", covers)
+    .put("fit_minutes", minutes)
+    .put("remove_minutes", minutes)
+    .finish()
+}
+
+data Crew { admin: TestClient, engineer: TestClient, mechanic: TestClient, operator: TestClient }
+
+// Adds one person in each role, and a catalog in which a splitter covers the bumper, and the bumper
+// covers the floor.
+fn set_up() -> Crew {
+  admin = log_in("admin")
+  engineer = hire(admin, "eve", "engineer")
+  for (name, body) in [
+    ("floor-a", design("floor", 20)),
+    ("floor-b", design("floor", 20)),
+    ("bumper", design("nose", 10, ["floor"])),
+    ("splitter", design("lip", 3, ["nose"])),
+    ("wing-a", design("wing", 5)),
+    ("wing-b", design("wing", 5)),
+  ] {
+    expect engineer.put("/parts/{name}", body).status() == 201
+  }
+
+  Crew {
+    admin,
+    engineer,
+    mechanic: hire(admin, "max", "mechanic"),
+    operator: hire(admin, "olga", "operator"),
+  }
+}
+
+fn with_crew(scene: fn(Crew)) { with_server(() => scene(set_up())) }
+
+// The status and the error code, as in "409 covered".
+fn refusal(reply: Reply) -> Text { "{reply.status()} {reply.text_at("error")}" }
+
 // ## Accounts
 
 test "only an admin adds people, and they outlast a crash" {
@@ -64,5 +110,30 @@ test "people change their own password, and log out" {
     admin = as_user("admin").with_login(try_log_in("admin", "a better password"))
     expect admin.post("/logout", "").status() == 204
     expect admin.get("/crew").status() == 401
+  })
+}
+
+// ## The catalog
+
+test "engineers and mechanics describe parts, and everyone can list them" {
+  with_crew(crew => {
+    expect crew.mechanic.put("/parts/bumper", design("nose", 12, ["floor"])).status() == 200
+    expect refusal(crew.operator.put("/parts/mirror", design("door", 1))) == "403 wrong_role"
+
+    first = crew.operator.get("/parts?limit=4")
+    expect first.json_at("parts.0")
+      == `{"name":"bumper","slot":"nose","covers":["floor"],"fit_minutes":12,"remove_minutes":12}`
+    expect crew.operator.get("/parts?from={first.text_at("next")}").int_at("parts.size") == 2
+  })
+}
+
+test "a part with a bad name, time or covered slot is refused" {
+  with_crew(Crew { engineer, .. } => {
+    misspelled = engineer.put("/parts/skirt", design("sill", 1, ["floor", "flor"]))
+    expect refusal(misspelled) == "400 unknown_slot" and misspelled.text_at("field") == "covers[1]"
+    expect refusal(engineer.put("/parts/c", design("floor", 1, ["floor"]))) == "400 covers_itself"
+    expect engineer.put("/parts/Skirt", design("sill", 1)).text_at("field") == "name"
+    expect engineer.put("/parts/skirt", design("Sill", 1)).text_at("field") == "slot"
+    expect engineer.put("/parts/skirt", design("sill", 0)).text_at("field") == "fit_minutes"
   })
 }

@@ -2,6 +2,7 @@
 import json { Json }
 import server/saved_state { Tx }
 import server/store
+import ./parts { Design }
 
 pub type Role = engineer | mechanic | operator
 pub Role is Json
@@ -9,8 +10,16 @@ pub Role is Json
 // The server library's role for someone who manages accounts. It gives none of the crew's roles.
 pub const admin_role = 1
 
+pub data CatalogIndexes { slot: store.Index<Text> }
+
+pub CatalogIndexes is store.Indexes<Text, Design> {
+  fn add_keys(edit self, _name: Text, design: Design) { @slot.add(design.slot) }
+}
+
 pub type State {
   pub roles: store.Table<Text, List<Role>> = store.Table(),  // by member id
+  // by name
+  pub catalog: store.Table<Text, Design, store.InMemory, CatalogIndexes> = store.Table(),
 }
 
 pub State is store.Tables
@@ -27,9 +36,12 @@ pub State is saved_state.Stored {
   keeps_members = true
 
   fn rules(before: State, after: State, edit tx: Tx) {
-    State { roles } = after  // A new table won't compile until it's listed here.
+    State { roles, catalog } = after  // A new table won't compile until it's listed here.
 
     only_admin = roles.all_changes(before.roles, (_, _, _) => tx.role >= admin_role)
     tx.guard_rule("only an admin gives out roles", only_admin)
+
+    parts_stay = catalog.all_changes(before.catalog, (_, _, design) => design is not none)
+    tx.guard_rule("a part is never removed from the catalog", parts_stay)
   }
 }

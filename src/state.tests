@@ -15,3 +15,10 @@ test "only an admin gives out roles" {
   expect broken_rule(State {}, "eve", state => state.roles.put("eve", [:mechanic]))
     == "only an admin gives out roles"
 }
+
+test "a part is never removed from the catalog" {
+  var before = State {}
+  before.catalog.put("floor", Design { slot: "floor", fit_minutes: 1, remove_minutes: 1 })
+  expect broken_rule(before, "eve", state => state.catalog.remove("floor"))
+    == "a part is never removed from the catalog"
+}

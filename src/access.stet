@@ -1,0 +1,18 @@
+// Who may do what. Everyone who's signed in may read everything, apart from the list of accounts.
+import error
+import server/saved_state { Tx }
+import ./state { Role, State }
+
+pub type Action = describe_part
+
+table may(role: Role, action: Action) -> Bool {
+  :engineer or :mechanic | :describe_part => true
+  _                      | _              => false
+}
+
+// This is called inside the change, so a role that was just taken away no longer counts.
+pub fn permit(state: State, tx: Tx, action: Action) {
+  if not Role.all.any(role => may(role, action) and state.has_role(tx.user_id, role)) {
+    fail error.forbidden("None of your roles allows that.", code: "wrong_role")
+  }
+}

@@ -1,0 +1,25 @@
+// What the service knows about a part.
+import json { Json }
+
+const name_characters = ascii_set("abcdefghijklmnopqrstuvwxyz0123456789-_")
+
+// Names have no capitals or spaces, so that two spellings can't pass for one slot.
+pub type Name = Text
+  where 1 <= it.size <= 64 and it.bytes.all(byte => name_characters.has(byte)),
+    "must be 1 to 64 of a-z, 0-9, - and _"
+
+pub type Minutes = Int where 1 <= it <= 10_000
+pub type CoveredSlots = List<Name> where it.size <= 20, "can have at most 20 slots"
+
+// A slot is a place on the car, and holds one part at a time. A part covers slots and not other
+// parts, so a new floor panel is covered by whatever covered the old one.
+pub data Design {
+  slot: Name,
+  covers: CoveredSlots = [],
+  fit_minutes: Minutes,
+  remove_minutes: Minutes,
+}
+
+pub Design is Json
+
+pub data Part { name: Name, design: Design }
