@@ -23,3 +23,10 @@ pub data Design {
 pub Design is Json
 
 pub data Part { name: Name, design: Design }
+
+pub spec fn covers(outer: Part, inner: Part) -> Bool { outer.design.covers.has(inner.design.slot) }
+
+// Whether `part` can't be fitted while `fitted` is on the car.
+pub spec fn blocks(fitted: Part, part: Part) -> Bool {
+  fitted.design.slot == part.design.slot or covers(fitted, part)
+}

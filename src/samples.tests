@@ -1,0 +1,45 @@
+// Parts for the tests of several modules.
+import ./parts { Design, Minutes, Name, Part }
+
+pub fn part(name: Name, slot: Name, covers: List<Name> = [], minutes: Minutes = 1) -> Part {
+  Part { name, design: Design { slot, covers, fit_minutes: minutes, remove_minutes: minutes } }
+}
+
+pub const floor_a: Part = part("floor-a", "floor", [], 20)
+pub const floor_b: Part = part("floor-b", "floor", [], 20)
+pub const bumper: Part = part("bumper", "nose", ["floor"], 10)
+pub const splitter: Part = part("splitter", "lip", ["nose"], 3)
+pub const wing: Part = part("wing", "wing", [], 5)
+
+pub fn names(parts: [Part]) -> Text { parts.map(each => each.name).join(" ") }
+
+// Generated parts have few slots, so that they often clash and cover each other.
+pub type Slot = a | b | c | d | e
+pub type SmallMinutes = Int where 1 <= it <= 9
+pub data Sketch { slot: Slot, covers: (Slot?, Slot?), fit: SmallMinutes, remove: SmallMinutes }
+pub type Sketches = List<Sketch> where it.size <= 8
+
+pub fn parts_from(sketches: [Sketch]) -> List<Part> {
+  List.filled_by(sketches.size, at => {
+    Sketch { slot, covers, fit, remove } = sketches[at]
+    covered = [covers.0, covers.1].filter_map(each => each).filter(each => each != slot)
+    design = Design {
+      slot: slot.name,
+      covers: covered.map(each => Name(each.name)),
+      fit_minutes: fit,
+      remove_minutes: remove,
+    }
+
+    Part { name: "part-{at}", design }
+  })
+}
+
+// Returns the parts whose bits are set in `subset`.
+pub fn pick(parts: [Part], subset: Int) -> List<Part> {
+  var chosen = List<Part>()
+  for at, each in parts {
+    if ((subset >> at) & 1) == 1 { chosen.push(each) }
+  }
+
+  chosen
+}
