@@ -51,11 +51,6 @@ fn describe_part(caller: SignedIn<Text>, request: Request, name: Str, design: De
 // A misspelled slot would leave the real one looking uncovered, so each has to be in use already.
 fn check_covered_slots(state: State, design: Design) {
   for at, slot in design.covers {
-    if slot == design.slot {
-      refusal = error.bad_request("A part can't cover its own slot.", code: "covers_itself")
-      fail error.with_field(refusal, "covers[{at}]")
-    }
-
     if state.catalog.count_by(it => it.slot, slot) == 0 {
       refusal = error.bad_request("No part goes in that slot.", code: "unknown_slot")
       fail error.with_field(refusal, "covers[{at}]")

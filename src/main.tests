@@ -131,7 +131,8 @@ test "a part with a bad name, time or covered slot is refused" {
   with_crew(Crew { engineer, .. } => {
     misspelled = engineer.put("/parts/skirt", design("sill", 1, ["floor", "flor"]))
     expect refusal(misspelled) == "400 unknown_slot" and misspelled.text_at("field") == "covers[1]"
-    expect refusal(engineer.put("/parts/c", design("floor", 1, ["floor"]))) == "400 covers_itself"
+    covers_itself = engineer.put("/parts/floor-c", design("floor", 1, ["floor"]))
+    expect covers_itself.status() == 400 and covers_itself.contains("can't cover its own slot")
     expect engineer.put("/parts/Skirt", design("sill", 1)).text_at("field") == "name"
     expect engineer.put("/parts/skirt", design("Sill", 1)).text_at("field") == "slot"
     expect engineer.put("/parts/skirt", design("sill", 0)).text_at("field") == "fit_minutes"

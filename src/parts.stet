@@ -18,7 +18,7 @@ pub data Design {
   covers: CoveredSlots = [],
   fit_minutes: Minutes,
   remove_minutes: Minutes,
-}
+} where not covers.has(slot), "can't cover its own slot"
 
 pub Design is Json
 
