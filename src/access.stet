@@ -3,10 +3,11 @@ import error
 import server/saved_state { Tx }
 import ./state { Role, State }
 
-pub type Action = describe_part
+pub type Action = describe_part | confirm_step
 
 table may(role: Role, action: Action) -> Bool {
   :engineer or :mechanic | :describe_part => true
+  :mechanic              | :confirm_step  => true
   _                      | _              => false
 }
 

@@ -48,8 +48,14 @@ pub fn plan(car: Configuration, wanted: Configuration) -> Changeover {
   opened = slots_to_open(car, wanted)
   remove = car.parts.filter(part => opened.has(part.design.slot)).reversed()
   fit = wanted.parts.filter(part => opened.has(part.design.slot))
-  prove every part in car.parts { if opened.has(part.design.slot) { remove.has(part) } }
-  prove every part in wanted.parts { if opened.has(part.design.slot) { fit.has(part) } }
+  prove every part in car.parts {
+    if opened.has(part.design.slot) { remove.has(part) }
+  }
+
+  prove every part in wanted.parts {
+    if opened.has(part.design.slot) { fit.has(part) }
+  }
+
   prove every slot in opened { has_slot(remove, slot) or has_slot(fit, slot) }
   prove every part in remove { must_come_off(part, wanted, opened) }
   Changeover { remove, fit }

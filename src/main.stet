@@ -10,11 +10,14 @@ import server/members
 import server/saved_state
 import ./catalog
 import ./crew
+import ./refusals
 import ./state { admin_role, database }
+import ./workshop
 
 fn add_routes(edit router: http.Router<Text>) {
   crew.add_routes(edit router)
   catalog.add_routes(edit router)
+  workshop.add_routes(edit router)
   router.health("/healthz", () => true)
 }
 
@@ -38,7 +41,7 @@ fn main() {
         port,
         http_config,
         sign_in,
-        http.coded_errors,
+        refusals.respond,
         add_routes,
         store: database.upkeep(),
       )

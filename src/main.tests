@@ -1,5 +1,6 @@
 // These tests run the real server on a simulated network, disk and clock.
 import json
+import tasks
 import server/scenarios { Reply, TestClient, anonymous, as_user, kill, start }
 
 with scenarios
@@ -65,6 +66,14 @@ fn with_crew(scene: fn(Crew)) { with_server(() => scene(set_up())) }
 
 // The status and the error code, as in "409 covered".
 fn refusal(reply: Reply) -> Text { "{reply.status()} {reply.text_at("error")}" }
+
+fn Crew.step(self, action: Str, part: Str) -> Reply {
+  @mechanic.post("/tunnel/steps", json.object().put("action", action).put("part", part).finish())
+}
+
+fn Crew.fit_all(self, parts: [Str]) {
+  for part in parts { expect @step("fit", part).status() == 200 }
+}
 
 // ## Accounts
 
@@ -136,5 +145,43 @@ test "a part with a bad name, time or covered slot is refused" {
     expect engineer.put("/parts/Skirt", design("sill", 1)).text_at("field") == "name"
     expect engineer.put("/parts/skirt", design("Sill", 1)).text_at("field") == "slot"
     expect engineer.put("/parts/skirt", design("sill", 0)).text_at("field") == "fit_minutes"
+  })
+}
+
+// ## Steps
+
+test "a covered part stays on until its cover is off" {
+  with_crew(crew => {
+    crew.fit_all(["floor-a", "bumper"])
+    covered = crew.step("remove", "floor-a")
+    expect refusal(covered) == "409 covered"
+    expect covered.text_at("message") == "bumper covers that slot, and has to come off first."
+    expect crew.operator.get("/tunnel").json_at("car") == `["bumper","floor-a"]`
+
+    expect crew.step("remove", "bumper").status() == 200
+    expect crew.step("remove", "floor-a").json_at("car") == "[]"
+  })
+}
+
+test "an impossible step is refused, as is one from anybody but a mechanic" {
+  with_crew(crew => {
+    crew.fit_all(["bumper", "wing-a"])
+    expect refusal(crew.step("fit", "floor-a")) == "409 covered"
+    expect refusal(crew.step("fit", "wing-a")) == "409 slot_taken"
+    expect refusal(crew.step("fit", "wing-b")) == "409 slot_taken"
+    expect refusal(crew.step("remove", "wing-b")) == "409 not_fitted"
+    expect crew.step("fit", "anchor").text_at("field") == "part"
+    for other in [crew.admin, crew.engineer, crew.operator] {
+      expect other.post("/tunnel/steps", `{"action":"remove","part":"wing-a"}`).status() == 403
+    }
+  })
+}
+
+test "when two mechanics fill one slot at once, only one succeeds" {
+  with_crew(crew => {
+    wings = ["wing-a", "wing-b"]
+    statuses =
+      simulate(only: [], () => tasks.map_index(2, i => crew.step("fit", wings[i]).status()))
+    expect statuses.sorted() == [200, 409]
   })
 }

@@ -8,6 +8,9 @@ pub type Name = Text
   where 1 <= it.size <= 64 and it.bytes.all(byte => name_characters.has(byte)),
     "must be 1 to 64 of a-z, 0-9, - and _"
 
+// The most parts that a car or a request can have.
+pub const max_fitted = 200
+
 pub type Minutes = Int where 1 <= it <= 10_000
 pub type CoveredSlots = List<Name> where it.size <= 20, "can have at most 20 slots"
 

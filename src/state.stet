@@ -2,7 +2,8 @@
 import json { Json }
 import server/saved_state { Tx }
 import server/store
-import ./parts { Design }
+import ./parts { Design, Name, Part }
+import ./tunnel { Tunnel }
 
 pub type Role = engineer | mechanic | operator
 pub Role is Json
@@ -20,6 +21,7 @@ pub type State {
   pub roles: store.Table<Text, List<Role>> = store.Table(),  // by member id
   // by name
   pub catalog: store.Table<Text, Design, store.InMemory, CatalogIndexes> = store.Table(),
+  pub tunnel: Tunnel = Tunnel(),
 }
 
 pub State is store.Tables
@@ -32,16 +34,45 @@ pub fn State.has_role(self, member_id: Str, role: Role) -> Bool {
   @roles.get(member_id) is some(roles) and roles.has(role)
 }
 
+// Returns a part whose name has been stored, on the car or in a request.
+pub fn State.part(self, name: Name) -> Part {
+  Part { name, design: @catalog.get(name) else panic("a stored name is in the catalog") }
+}
+
 pub State is saved_state.Stored {
   keeps_members = true
 
   fn rules(before: State, after: State, edit tx: Tx) {
-    State { roles, catalog } = after  // A new table won't compile until it's listed here.
+    State { roles, catalog, tunnel } = after  // A new table won't compile until it's listed here.
 
     only_admin = roles.all_changes(before.roles, (_, _, _) => tx.role >= admin_role)
     tx.guard_rule("only an admin gives out roles", only_admin)
 
     parts_stay = catalog.all_changes(before.catalog, (_, _, design) => design is not none)
     tx.guard_rule("a part is never removed from the catalog", parts_stay)
+
+    is_mechanic = before.has_role(tx.user_id, :mechanic)
+    tx.guard_rule("only a mechanic changes the car", is_mechanic or tunnel.car == before.tunnel.car)
+
+    car = before.tunnel.car
+    none_covered = car.all(name => tunnel.car.has(name) or not before.is_covered(name))
+    tx.guard_rule("no part is removed while another covers it", none_covered)
+
+    none_blocked = tunnel.car.all(name => car.has(name) or before.has_room_for(name))
+    tx.guard_rule("no part is fitted under another, or in its slot", none_blocked)
   }
+}
+
+// Only the rules call these, so that a slip in a route's checks isn't also a slip in the rules.
+
+fn State.is_covered(self, name: Name) -> Bool {
+  @catalog.get(name) is some(inner) and @tunnel.car.any(other => {
+    @catalog.get(other) is some(outer) and outer.covers.has(inner.slot)
+  })
+}
+
+fn State.has_room_for(self, name: Name) -> Bool {
+  @catalog.get(name) is some(new) and not @is_covered(name) and @tunnel.car.all(other => {
+    @catalog.get(other) is some(fitted) and fitted.slot != new.slot
+  })
 }

@@ -1,5 +1,6 @@
 // These tests break each rule in `State.rules` on purpose. The routes never do, so nothing else
 // would notice if a rule were weakened or removed.
+import ./samples { bumper, floor_a, floor_b, wing }
 
 // Returns the name of the rule that `user_id` breaks by making this edit.
 fn broken_rule(before: State, user_id: Str, make_edit: fn(edit State)) -> Text? {
@@ -21,4 +22,34 @@ test "a part is never removed from the catalog" {
   before.catalog.put("floor", Design { slot: "floor", fit_minutes: 1, remove_minutes: 1 })
   expect broken_rule(before, "eve", state => state.catalog.remove("floor"))
     == "a part is never removed from the catalog"
+}
+
+// Max is a mechanic, and the car has a floor with a bumper over it.
+fn with_car() -> State {
+  var state = State {}
+  state.roles.put("max", [:mechanic])
+  for part in [floor_a, floor_b, bumper, wing] { state.catalog.put(part.name, part.design) }
+
+  state.tunnel.fit("floor-a")
+  state.tunnel.fit("bumper")
+  state
+}
+
+test "only a mechanic changes the car" {
+  expect broken_rule(with_car(), "max", state => state.tunnel.fit("wing")) is none
+  expect broken_rule(with_car(), "eve", state => state.tunnel.fit("wing"))
+    == "only a mechanic changes the car"
+}
+
+test "no part is removed while another covers it" {
+  expect broken_rule(with_car(), "max", state => state.tunnel.remove("bumper")) is none
+  expect broken_rule(with_car(), "max", state => state.tunnel.remove("floor-a"))
+    == "no part is removed while another covers it"
+}
+
+test "no part is fitted under another, or in its slot" {
+  var before = with_car()
+  before.tunnel.remove(each("bumper", "floor-a"))
+  expect broken_rule(before, "max", state => state.tunnel.fit("floor-b"))
+    == "no part is fitted under another, or in its slot"
 }

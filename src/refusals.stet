@@ -1,0 +1,18 @@
+// Error responses whose messages name parts. The names are sent to the caller, and aren't logged.
+import error { Error }
+import json
+import server/http { Request, Response }
+
+// Returns a 409. The `names` fill the message's placeholders.
+pub fn conflict(take code: error.Sentence, message: Literal, names: [(Text, Text)] = []) -> Error {
+  error.with_sentence(error.conflict(code: code), message, names)
+}
+
+pub fn respond(request: Request, failure: Error) -> Response {
+  (sentence, names) = failure.sentence() else return http.coded_errors(request, failure)
+  var message = copy sentence
+  for (placeholder, name) in names { message = message.replace("\{{placeholder}}", name) }
+
+  body = json.object().put("error", failure.client_code()).put("message", message).finish()
+  http.json(failure.status, body)
+}
