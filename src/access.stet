@@ -3,10 +3,11 @@ import error
 import server/saved_state { Tx }
 import ./state { Role, State }
 
-pub type Action = describe_part | confirm_step
+pub type Action = describe_part | request_run | confirm_step
 
 table may(role: Role, action: Action) -> Bool {
   :engineer or :mechanic | :describe_part => true
+  :engineer              | :request_run   => true
   :mechanic              | :confirm_step  => true
   _                      | _              => false
 }

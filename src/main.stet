@@ -11,12 +11,14 @@ import server/saved_state
 import ./catalog
 import ./crew
 import ./refusals
+import ./requests { PassLimit }
 import ./state { admin_role, database }
 import ./workshop
 
 fn add_routes(edit router: http.Router<Text>) {
   crew.add_routes(edit router)
   catalog.add_routes(edit router)
+  requests.add_routes(edit router)
   workshop.add_routes(edit router)
   router.health("/healthz", () => true)
 }
@@ -29,11 +31,12 @@ fn main() {
   system.private_file_modes()  // so that this machine's other users can't read what it saves
   host = settings.host("HOST") else "127.0.0.1"
   port = settings.port("PORT") else 8080
+  pass_limit = PassLimit { times: settings.int("PASS_LIMIT", 0, 1_000_000) else 3 }
   http_config = http.Config { max_body: 65_536, staff_role: admin_role, logged_params: ["id"] }
 
   // Check the settings first, since opening the data may upgrade it, and that can't be undone.
   http_config.validate(host)
-  with saved_state.Store = database.open() {
+  with saved_state.Store = database.open(), settings.Given = settings.give(pass_limit) {
     members.add_admin_from_env("ADMIN_NAME", "ADMIN_PASSWORD", database, admin_role)
     cores.each(config.core_count(port), _ => {
       http.serve(

@@ -75,6 +75,15 @@ fn Crew.fit_all(self, parts: [Str]) {
   for part in parts { expect @step("fit", part).status() == 200 }
 }
 
+fn new_run(parts: List<Text>) -> Text {
+  json.object().put("parts", parts).put("wind_kph", 140).finish()
+}
+
+// Returns the run's id.
+fn Crew.request(self, parts: List<Text>) -> Text {
+  @engineer.post("/runs", new_run(parts)).text_at("id")
+}
+
 // ## Accounts
 
 test "only an admin adds people, and they outlast a crash" {
@@ -183,5 +192,40 @@ test "when two mechanics fill one slot at once, only one succeeds" {
     statuses =
       simulate(only: [], () => tasks.map_index(2, i => crew.step("fit", wings[i]).status()))
     expect statuses.sorted() == [200, 409]
+  })
+}
+
+// ## Requests
+
+test "engineers request runs, and everyone can list them, newest first" {
+  with_crew(crew => {
+    first = crew.request(["floor-a", "bumper"])
+    ed = hire(crew.admin, "ed", "engineer")
+    second = ed.post("/runs", `{"parts":[],"wind_kph":80.5,"note":"bare car"}`).text_at("id")
+
+    shown = crew.mechanic.get("/runs/{second}")
+    expect shown.text_at("status") == "queued" and shown.text_at("engineer") == "ed"
+    expect shown.json_at("wind_kph") == "80.5" and shown.text_at("note") == "bare car"
+    expect crew.mechanic.get("/runs/unknown").status() == 404
+
+    page = ed.get("/runs?limit=1")
+    expect page.text_at("runs.0.id") == second
+    expect ed.get("/runs?from={page.text_at("next")}").text_at("runs.0.id") == first
+    mine = crew.engineer.get("/runs?mine=true")
+    expect mine.int_at("runs.size") == 1 and mine.text_at("runs.0.id") == first
+  })
+}
+
+test "a request that can't be built is refused" {
+  with_crew(Crew { engineer, mechanic, .. } => {
+    expect engineer.put("/parts/tray", design("floor", 1, ["lip"])).status() == 201
+    expect refusal(engineer.post("/runs", new_run(["wing-a", "wing-b"]))) == "409 unbuildable"
+    expect refusal(engineer.post("/runs", new_run(["wing-a", "wing-a"]))) == "409 unbuildable"
+    expect refusal(engineer.post("/runs", new_run(["tray", "bumper", "splitter"])))
+      == "409 unbuildable"
+    expect engineer.post("/runs", new_run(["bumper", "anchor"])).text_at("field") == "parts[1]"
+    expect engineer.post("/runs", `{"parts":[],"wind_kph":-1}`).text_at("field") == "wind_kph"
+    expect refusal(mechanic.post("/runs", new_run([]))) == "403 wrong_role"
+    expect engineer.get("/runs").int_at("runs.size") == 0
   })
 }

@@ -2,10 +2,19 @@
 import error { Error }
 import json
 import server/http { Request, Response }
+import ./configuration { Unbuildable }
 
 // Returns a 409. The `names` fill the message's placeholders.
 pub fn conflict(take code: error.Sentence, message: Literal, names: [(Text, Text)] = []) -> Error {
   error.with_sentence(error.conflict(code: code), message, names)
+}
+
+pub fn unbuildable(cause: Unbuildable) -> Error {
+  conflict(
+    "unbuildable",
+    `{part} can't go on with the other parts. Two share a slot, or some cover each other in a ring.`,
+    [("part", cause.part)],
+  )
 }
 
 pub fn respond(request: Request, failure: Error) -> Response {

@@ -3,6 +3,8 @@ import json { Json }
 import server/saved_state { Tx }
 import server/store
 import ./parts { Design, Name, Part }
+import ./queue { Queue }
+import ./runs { Run }
 import ./tunnel { Tunnel }
 
 pub type Role = engineer | mechanic | operator
@@ -17,10 +19,18 @@ pub CatalogIndexes is store.Indexes<Text, Design> {
   fn add_keys(edit self, _name: Text, design: Design) { @slot.add(design.slot) }
 }
 
+pub data RunIndexes { engineer: store.Index<Text> }
+
+pub RunIndexes is store.Indexes<Text, Run> {
+  fn add_keys(edit self, _id: Text, run: Run) { @engineer.add(run.engineer_id) }
+}
+
 pub type State {
   pub roles: store.Table<Text, List<Role>> = store.Table(),  // by member id
   // by name
   pub catalog: store.Table<Text, Design, store.InMemory, CatalogIndexes> = store.Table(),
+  pub runs: store.Table<Text, Run, store.InMemory, RunIndexes> = store.Table(),  // by id
+  pub queue: Queue = Queue(),
   pub tunnel: Tunnel = Tunnel(),
 }
 
@@ -43,13 +53,17 @@ pub State is saved_state.Stored {
   keeps_members = true
 
   fn rules(before: State, after: State, edit tx: Tx) {
-    State { roles, catalog, tunnel } = after  // A new table won't compile until it's listed here.
+    // A new table won't compile until it's listed here.
+    State { roles, catalog, runs, queue: _, tunnel } = after
 
     only_admin = roles.all_changes(before.roles, (_, _, _) => tx.role >= admin_role)
     tx.guard_rule("only an admin gives out roles", only_admin)
 
     parts_stay = catalog.all_changes(before.catalog, (_, _, design) => design is not none)
     tx.guard_rule("a part is never removed from the catalog", parts_stay)
+
+    requests_stay = runs.all_old_rows(before.runs, _ => false)
+    tx.guard_rule("a request is never changed or removed", requests_stay)
 
     is_mechanic = before.has_role(tx.user_id, :mechanic)
     tx.guard_rule("only a mechanic changes the car", is_mechanic or tunnel.car == before.tunnel.car)

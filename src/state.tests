@@ -53,3 +53,25 @@ test "no part is fitted under another, or in its slot" {
   expect broken_rule(before, "max", state => state.tunnel.fit("floor-b"))
     == "no part is fitted under another, or in its slot"
 }
+
+fn add_run(edit state: State, id: Str, parts: List<Name>) {
+  run = Run {
+    engineer_id: "eve",
+    engineer: "eve",
+    requested_at: Moment.epoch(),
+    parts,
+    wind_kph: 140,
+    note: "",
+  }
+
+  state.runs.put(id, run)
+  state.queue.add(id, 1)
+}
+
+test "a request is never changed or removed" {
+  var before = with_car()
+  add_run(edit before, "first", ["wing"])
+  expect broken_rule(before, "eve", state => add_run(edit state, "second", [])) is none
+  expect broken_rule(before, "eve", state => add_run(edit state, "first", []))
+    == "a request is never changed or removed"
+}
