@@ -84,6 +84,15 @@ fn Crew.request(self, parts: List<Text>) -> Text {
   @engineer.post("/runs", new_run(parts)).text_at("id")
 }
 
+fn Crew.next(self) -> Reply { @mechanic.post("/tunnel/next", "") }
+
+// The steps in a view of the tunnel, as in "remove bumper".
+fn steps_in(tunnel: Reply) -> List<Text> {
+  List.filled_by(tunnel.int_at("steps.size"), at => {
+    "{tunnel.text_at("steps.{at}.action")} {tunnel.text_at("steps.{at}.part")}"
+  })
+}
+
 // ## Accounts
 
 test "only an admin adds people, and they outlast a crash" {
@@ -227,5 +236,47 @@ test "a request that can't be built is refused" {
     expect engineer.post("/runs", `{"parts":[],"wind_kph":-1}`).text_at("field") == "wind_kph"
     expect refusal(mechanic.post("/runs", new_run([]))) == "403 wrong_role"
     expect engineer.get("/runs").int_at("runs.size") == 0
+  })
+}
+
+// ## Changeovers
+
+test "the run with the shortest changeover goes next, and one goes at a time" {
+  with_crew(crew => {
+    expect refusal(crew.next()) == "409 queue_empty"
+    crew.fit_all(["floor-a", "bumper", "wing-a"])
+    new_floor = crew.request(["floor-b", "bumper", "wing-a"])
+    new_wing = crew.request(["floor-a", "bumper", "wing-b"])
+    expect refusal(crew.engineer.post("/tunnel/next", "")) == "403 wrong_role"
+
+    tunnel = crew.next()
+    expect tunnel.text_at("run.id") == new_wing and tunnel.text_at("run.status") == "changeover"
+    expect steps_in(tunnel) == ["remove wing-a", "fit wing-b"] and tunnel.int_at("minutes") == 10
+    expect refusal(crew.next()) == "409 tunnel_busy"
+    queue = crew.engineer.get("/queue")
+    expect queue.text_at("waiting.0.run") == new_floor
+      and queue.int_at("waiting.0.times_passed") == 1
+  })
+}
+
+test "the steps follow the car, even after a mechanic fits the wrong part" {
+  with_crew(crew => {
+    crew.fit_all(["floor-a", "bumper"])
+    _ = crew.request(["bumper", "floor-b"])
+    expect steps_in(crew.next()) == ["remove bumper", "remove floor-a", "fit floor-b", "fit bumper"]
+    expect steps_in(crew.step("remove", "bumper"))
+      == ["remove floor-a", "fit floor-b", "fit bumper"]
+    expect steps_in(crew.step("fit", "splitter"))
+      == ["remove splitter", "remove floor-a", "fit floor-b", "fit bumper"]
+  })
+}
+
+test "when two people ask for the next run at once, only one run starts" {
+  with_crew(crew => {
+    for _ in 0..2 { _ = crew.request(["wing-a"]) }
+
+    statuses = simulate(only: [], () => tasks.map_index(2, _ => crew.next().status()))
+    expect statuses.sorted() == [200, 409]
+    expect crew.operator.get("/queue").int_at("waiting.size") == 1
   })
 }

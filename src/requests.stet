@@ -58,7 +58,11 @@ fn check_buildable(state: State, names: [Name]) {
   _ = Configuration(wanted) catch e { fail refusals.unbuildable(e) }
 }
 
-type Status = queued
+type Status = queued | changeover
+
+fn status(state: State, id: Str) -> Status {
+  if state.tunnel.job is some(job) and job.run == id { :changeover } else { :queued }
+}
 
 pub data RunView is Json {
   id: Text,
@@ -73,7 +77,7 @@ pub data RunView is Json {
 pub fn view(state: State, id: Str, run: Run) -> RunView {
   RunView {
     id,
-    status: :queued,
+    status: status(state, id),
     engineer: run.engineer,
     requested_at: run.requested_at,
     parts: run.parts,

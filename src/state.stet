@@ -2,6 +2,7 @@
 import json { Json }
 import server/saved_state { Tx }
 import server/store
+import ./configuration { Configuration }
 import ./parts { Design, Name, Part }
 import ./queue { Queue }
 import ./runs { Run }
@@ -44,17 +45,26 @@ pub fn State.has_role(self, member_id: Str, role: Role) -> Bool {
   @roles.get(member_id) is some(roles) and roles.has(role)
 }
 
+// Routes refuse whatever would make the car or an open request unbuildable, so this can't fail for
+// those.
+pub fn State.configuration(self, names: [Name]) -> Configuration {
+  Configuration(names.map(name => @part(name))) catch _ { panic("these parts fit together") }
+}
+
 // Returns a part whose name has been stored, on the car or in a request.
 pub fn State.part(self, name: Name) -> Part {
   Part { name, design: @catalog.get(name) else panic("a stored name is in the catalog") }
 }
+
+// Returns a run that's in the queue or the tunnel.
+pub fn State.open_run(self, id: Str) -> Run { @runs.get(id) else panic("an open run is stored") }
 
 pub State is saved_state.Stored {
   keeps_members = true
 
   fn rules(before: State, after: State, edit tx: Tx) {
     // A new table won't compile until it's listed here.
-    State { roles, catalog, runs, queue: _, tunnel } = after
+    State { roles, catalog, runs, queue, tunnel } = after
 
     only_admin = roles.all_changes(before.roles, (_, _, _) => tx.role >= admin_role)
     tx.guard_rule("only an admin gives out roles", only_admin)
@@ -74,6 +84,11 @@ pub State is saved_state.Stored {
 
     none_blocked = tunnel.car.all(name => car.has(name) or before.has_room_for(name))
     tx.guard_rule("no part is fitted under another, or in its slot", none_blocked)
+
+    if tunnel.job is some(job) and job.run != before.tunnel.job?.run {
+      is_counted = counts_passes(before.queue, queue, job.run)
+      tx.guard_rule("a run that starts is counted against each request ahead of it", is_counted)
+    }
   }
 }
 
@@ -88,5 +103,12 @@ fn State.is_covered(self, name: Name) -> Bool {
 fn State.has_room_for(self, name: Name) -> Bool {
   @catalog.get(name) is some(new) and not @is_covered(name) and @tunnel.car.all(other => {
     @catalog.get(other) is some(fitted) and fitted.slot != new.slot
+  })
+}
+
+fn counts_passes(before: Queue, after: Queue, started: Str) -> Bool {
+  position = before.places.find_where(place => place.run == started) else return false
+  before.places[..position].all(was => {
+    after.places.any(now => now.run == was.run and now.times_passed > was.times_passed)
   })
 }

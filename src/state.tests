@@ -75,3 +75,16 @@ test "a request is never changed or removed" {
   expect broken_rule(before, "eve", state => add_run(edit state, "first", []))
     == "a request is never changed or removed"
 }
+
+test "a run that starts is counted against each request ahead of it" {
+  var before = with_car()
+  for id in ["first", "second"] { add_run(edit before, id, []) }
+
+  expect broken_rule(
+    before,
+    "max",
+    state => state.tunnel.start(state.queue.take_next([9, 1]).run, []),
+  ) is none
+  expect broken_rule(before, "max", state => state.tunnel.start("second", []))
+    == "a run that starts is counted against each request ahead of it"
+}

@@ -4,24 +4,75 @@ import json { Json }
 import server/http { Request, Response, SignedIn }
 import server/verbs { Verbs }
 import ./access
+import ./changeover { Changeover }
+import ./configuration { Configuration }
 import ./parts { Design, max_fitted, Name }
 import ./refusals { conflict }
+import ./requests { RunView }
 import ./state { database, State }
 
 pub fn add_routes(edit router: http.Router<Text>) {
   router.read("GET /tunnel", show_tunnel)
+  router.read("GET /queue", show_queue)
+  router.write("POST /tunnel/next", start_next)
   router.write("POST /tunnel/steps", confirm_step)
 }
 
 type Action = remove | fit
 data Step is Json { action: Action, part: Name }
 
-data TunnelView is Json { car: List<Name> }
+// `steps` and `minutes` are what's left of the changeover.
+data TunnelView { car: List<Name>, run: RunView? = none, steps: List<Step> = [], minutes: Int = 0 }
+TunnelView is Json { writes_null = true }
 
-fn view(state: State) -> TunnelView { TunnelView { car: state.tunnel.car.keys().sorted() } }
+// The plan isn't stored. It's made from the car as it is now, so it follows a step that was taken
+// out of order or by mistake.
+fn view(state: State) -> TunnelView {
+  car = state.tunnel.car.keys().sorted()
+  job = state.tunnel.job else return TunnelView { car }
+  plan = plan_for(state, state.configuration(car), job.run)
+  TunnelView {
+    car,
+    run: requests.view(state, job.run, state.open_run(job.run)),
+    steps: plan.remove.map(part => Step { action: :remove, part: part.name })
+      + plan.fit.map(part => Step { action: :fit, part: part.name }),
+    minutes: plan.minutes(),
+  }
+}
+
+fn plan_for(state: State, car: Configuration, run_id: Str) -> Changeover {
+  changeover.plan(car, state.configuration(state.open_run(run_id).parts))
+}
 
 fn show_tunnel(_: SignedIn<Text>, request: Request) -> TunnelView {
   database.read(request, state => view(state))
+}
+
+data PlaceView is Json { run: Text, times_passed: Int, pass_limit: Int }
+data QueueView is Json { waiting: List<PlaceView> }
+
+fn show_queue(_: SignedIn<Text>, request: Request) -> QueueView {
+  database.read(request, state => {
+    waiting = state.queue.places.map(place => {
+      PlaceView { run: place.run, times_passed: place.times_passed, pass_limit: place.pass_limit }
+    })
+
+    QueueView { waiting }
+  })
+}
+
+fn start_next(caller: SignedIn<Text>, request: Request) -> Response {
+  database.write(request, caller, (state, tx) => {
+    access.permit(state, tx, :start_changeover)
+    if state.tunnel.job is not none { fail conflict("tunnel_busy", "A run is already under way.") }
+    if state.queue.places.is_empty() { fail conflict("queue_empty", "No requests are waiting.") }
+
+    car = state.configuration(state.tunnel.car.keys())
+    minutes = state.queue.places.map(place => plan_for(state, car, place.run).minutes())
+    next = state.queue.take_next(minutes).run
+    state.tunnel.start(next, state.open_run(next).parts)
+    http.json_of(200, view(state))
+  })
 }
 
 // Any step that's possible is accepted, whether or not it was planned, since the record has to
