@@ -3,14 +3,21 @@ import error
 import server/saved_state { Tx }
 import ./state { Role, State }
 
-pub type Action = describe_part | request_run | start_changeover | confirm_step
+pub type Action =
+  | describe_part
+  | request_run
+  | start_changeover
+  | confirm_step
+  | release
+  | hand_back
 
 table may(role: Role, action: Action) -> Bool {
-  :engineer or :mechanic | :describe_part    => true
-  :engineer              | :request_run      => true
-  :mechanic or :operator | :start_changeover => true
-  :mechanic              | :confirm_step     => true
-  _                      | _                 => false
+  :engineer or :mechanic | :describe_part            => true
+  :engineer              | :request_run              => true
+  :mechanic or :operator | :start_changeover         => true
+  :mechanic              | :confirm_step or :release => true
+  :operator              | :hand_back                => true
+  _                      | _                         => false
 }
 
 // This is called inside the change, so a role that was just taken away no longer counts.

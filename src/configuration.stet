@@ -66,6 +66,8 @@ fn find_layer(
   var layer = 0
   for slot in part.design.covers {
     inner = parts[positions.get(slot) else continue]
+
+    // allow(may-not-terminate): each slot is entered once, so the depth is at most `parts.size`.
     layer = max(layer, find_layer(inner, parts, positions, edit layers) + 1)
   }
 

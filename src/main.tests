@@ -86,6 +86,8 @@ fn Crew.request(self, parts: List<Text>) -> Text {
 
 fn Crew.next(self) -> Reply { @mechanic.post("/tunnel/next", "") }
 
+fn Crew.release(self, run: Str) -> Reply { @mechanic.post("/runs/{run}/release", "") }
+
 // The steps in a view of the tunnel, as in "remove bumper".
 fn steps_in(tunnel: Reply) -> List<Text> {
   List.filled_by(tunnel.int_at("steps.size"), at => {
@@ -278,5 +280,51 @@ test "when two people ask for the next run at once, only one run starts" {
     statuses = simulate(only: [], () => tasks.map_index(2, _ => crew.next().status()))
     expect statuses.sorted() == [200, 409]
     expect crew.operator.get("/queue").int_at("waiting.size") == 1
+  })
+}
+
+// ## Releases
+
+test "a run isn't released with a part missing, wrong or left over" {
+  with_crew(crew => {
+    (run, other) = (crew.request(["floor-a"]), crew.request(["floor-a"]))
+    _ = crew.next()
+    expect refusal(crew.release(run)) == "409 parts_differ"
+    crew.fit_all(["floor-b"])
+    expect refusal(crew.release(run)) == "409 parts_differ"
+    _ = crew.step("remove", "floor-b")
+    crew.fit_all(["floor-a", "wing-a"])
+    expect refusal(crew.release(run)) == "409 parts_differ"
+
+    expect crew.step("remove", "wing-a").text_at("run.status") == "changeover"
+    expect refusal(crew.release(other)) == "409 not_current"
+    expect refusal(crew.operator.post("/runs/{run}/release", "")) == "403 wrong_role"
+    expect crew.release(run).text_at("run.status") == "released"
+  })
+}
+
+test "a released car stays as it is until the operator hands it back" {
+  with_crew(crew => {
+    run = crew.request([])
+    _ = crew.next()
+    expect refusal(crew.operator.delete("/runs/{run}/release")) == "409 not_released"
+    _ = crew.release(run)
+    expect refusal(crew.step("fit", "wing-a")) == "409 released"
+    expect refusal(crew.mechanic.delete("/runs/{run}/release")) == "403 wrong_role"
+
+    expect crew.operator.delete("/runs/{run}/release").text_at("run.status") == "changeover"
+    expect steps_in(crew.step("fit", "wing-a")) == ["remove wing-a"]
+  })
+}
+
+test "when a release races with a step, only one succeeds" {
+  with_crew(crew => {
+    run = crew.request([])
+    _ = crew.next()
+    statuses = simulate(only: [], () => tasks.map_index(2, i => {
+      (if i == 0 { crew.release(run) } else { crew.step("fit", "wing-a") }).status()
+    }))
+
+    expect statuses.sorted() == [200, 409]
   })
 }

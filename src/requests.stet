@@ -58,10 +58,11 @@ fn check_buildable(state: State, names: [Name]) {
   _ = Configuration(wanted) catch e { fail refusals.unbuildable(e) }
 }
 
-type Status = queued | changeover
+type Status = queued | changeover | released
 
 fn status(state: State, id: Str) -> Status {
-  if state.tunnel.job is some(job) and job.run == id { :changeover } else { :queued }
+  if not state.tunnel.has_run(id) { return :queued }
+  if state.tunnel.is_released() { :released } else { :changeover }
 }
 
 pub data RunView is Json {

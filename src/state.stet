@@ -85,6 +85,18 @@ pub State is saved_state.Stored {
     none_blocked = tunnel.car.all(name => car.has(name) or before.has_room_for(name))
     tx.guard_rule("no part is fitted under another, or in its slot", none_blocked)
 
+    is_locked = before.tunnel.is_released()
+    tx.guard_rule(
+      "the car doesn't change while a run is released",
+      not is_locked or tunnel.car == car,
+    )
+
+    if tunnel.job is some(job) and job.is_released and job != before.tunnel.job {
+      tx.guard_rule("only a mechanic releases a run", is_mechanic)
+      is_match = runs.get(job.run) is some(run) and Set.of(run.parts) == tunnel.car
+      tx.guard_rule("a run is released only when the car matches its request", is_match)
+    }
+
     if tunnel.job is some(job) and job.run != before.tunnel.job?.run {
       is_counted = counts_passes(before.queue, queue, job.run)
       tx.guard_rule("a run that starts is counted against each request ahead of it", is_counted)

@@ -88,3 +88,34 @@ test "a run that starts is counted against each request ahead of it" {
   expect broken_rule(before, "max", state => state.tunnel.start("second", []))
     == "a run that starts is counted against each request ahead of it"
 }
+
+// The run "first" is in the tunnel, and asks for `requested`. Its job has the car's parts.
+fn with_job(requested: List<Name> = ["floor-a", "bumper"]) -> State {
+  var state = with_car()
+  add_run(edit state, "first", requested)
+  state.tunnel.start(state.queue.take_next([0]).run, ["floor-a", "bumper"])
+  state
+}
+
+fn with_released_job() -> State {
+  var state = with_job()
+  expect state.tunnel.release()
+  state
+}
+
+test "only a mechanic releases a run, and only when the car matches its request" {
+  expect broken_rule(with_job(), "max", state => _ = state.tunnel.release()) is none
+  expect broken_rule(with_job(), "eve", state => _ = state.tunnel.release())
+    == "only a mechanic releases a run"
+  expect broken_rule(with_job(["floor-a"]), "max", state => _ = state.tunnel.release())
+    == "a run is released only when the car matches its request"
+}
+
+test "the car doesn't change while a run is released" {
+  broken = broken_rule(with_released_job(), "max", state => {
+    state.tunnel.hand_back()
+    state.tunnel.fit("wing")
+  })
+
+  expect broken == "the car doesn't change while a run is released"
+}

@@ -16,6 +16,8 @@ pub fn add_routes(edit router: http.Router<Text>) {
   router.read("GET /queue", show_queue)
   router.write("POST /tunnel/next", start_next)
   router.write("POST /tunnel/steps", confirm_step)
+  router.write("POST /runs/:id/release", release)
+  router.write("DELETE /runs/:id/release", hand_back)
 }
 
 type Action = remove | fit
@@ -81,6 +83,7 @@ fn confirm_step(caller: SignedIn<Text>, request: Request, step: Step) -> Respons
   database.write(request, caller, (state, tx) => {
     access.permit(state, tx, :confirm_step)
     design = error.check_field("part", state.catalog.get(step.part), "isn't in the catalog")
+    if state.tunnel.is_released() { fail conflict("released", "The operator has the car.") }
     match step.action {
       :remove => remove(edit state, step.part, design.slot)
       :fit => fit(edit state, step.part, design.slot)
@@ -91,12 +94,16 @@ fn confirm_step(caller: SignedIn<Text>, request: Request, step: Step) -> Respons
 }
 
 fn remove(edit state: State, part: Name, slot: Name) {
+  proved require not state.tunnel.is_released()
+
   if not state.tunnel.car.has(part) { fail conflict("not_fitted", "That part isn't on the car.") }
   check_uncovered(state, slot)
   state.tunnel.remove(part)
 }
 
 fn fit(edit state: State, part: Name, slot: Name) {
+  proved require not state.tunnel.is_released()
+
   if fitted_part(state, design => design.slot == slot) is some(other) {
     fail conflict("slot_taken", `{part} is in that slot.`, [("part", other)])
   }
@@ -123,4 +130,37 @@ fn fitted_part(state: State, test: fn(Design) -> Bool) -> Name? {
   }
 
   none
+}
+
+// Matching parts aren't enough by themselves, since someone may still be working on the car.
+fn release(caller: SignedIn<Text>, request: Request, id: Str) -> Response {
+  database.write(request, caller, (state, tx) => {
+    access.permit(state, tx, :release)
+    _ = error.found(state.runs.get(id))
+    if not state.tunnel.has_run(id) {
+      fail conflict("not_current", "That run isn't in the tunnel.")
+    }
+
+    if not state.tunnel.release() {
+      fail conflict("parts_differ", "The confirmed parts don't match the request.")
+    }
+
+    http.json_of(200, view(state))
+  })
+}
+
+fn hand_back(caller: SignedIn<Text>, request: Request, id: Str) -> Response {
+  database.write(request, caller, (state, tx) => {
+    access.permit(state, tx, :hand_back)
+    check_released(state, id)
+    state.tunnel.hand_back()
+    http.json_of(200, view(state))
+  })
+}
+
+fn check_released(state: State, id: Str) {
+  _ = error.found(state.runs.get(id))
+  if not (state.tunnel.has_run(id) and state.tunnel.is_released()) {
+    fail conflict("not_released", "That run isn't released to the operator.")
+  }
 }
