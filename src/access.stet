@@ -10,14 +10,15 @@ pub type Action =
   | confirm_step
   | release
   | hand_back
+  | record_readings
 
 table may(role: Role, action: Action) -> Bool {
-  :engineer or :mechanic | :describe_part            => true
-  :engineer              | :request_run              => true
-  :mechanic or :operator | :start_changeover         => true
-  :mechanic              | :confirm_step or :release => true
-  :operator              | :hand_back                => true
-  _                      | _                         => false
+  :engineer or :mechanic | :describe_part                 => true
+  :engineer              | :request_run                   => true
+  :mechanic or :operator | :start_changeover              => true
+  :mechanic              | :confirm_step or :release      => true
+  :operator              | :hand_back or :record_readings => true
+  _                      | _                              => false
 }
 
 // This is called inside the change, so a role that was just taken away no longer counts.

@@ -88,6 +88,28 @@ fn Crew.next(self) -> Reply { @mechanic.post("/tunnel/next", "") }
 
 fn Crew.release(self, run: Str) -> Reply { @mechanic.post("/runs/{run}/release", "") }
 
+fn Crew.record(self, run: Str, readings: Str = `{"drag_n":300}`) -> Reply {
+  @operator.post("/runs/{run}/readings", "\{\"readings\":{readings}}")
+}
+
+// Starts the next run, follows its steps and releases it. Returns its id.
+fn Crew.prepare_next(self) -> Text {
+  tunnel = @next()
+  for at in 0..tunnel.int_at("steps.size") {
+    expect @mechanic.post("/tunnel/steps", tunnel.json_at("steps.{at}")).status() == 200
+  }
+
+  run = tunnel.text_at("run.id")
+  expect @release(run).status() == 200
+  run
+}
+
+fn Crew.run_next(self, readings: Str = `{"drag_n":300}`) -> Text {
+  run = @prepare_next()
+  expect @record(run, readings).status() == 200
+  run
+}
+
 // The steps in a view of the tunnel, as in "remove bumper".
 fn steps_in(tunnel: Reply) -> List<Text> {
   List.filled_by(tunnel.int_at("steps.size"), at => {
@@ -326,5 +348,46 @@ test "when a release races with a step, only one succeeds" {
     }))
 
     expect statuses.sorted() == [200, 409]
+  })
+}
+
+// ## Readings
+
+test "the operator records a released run's readings once, which frees the tunnel" {
+  with_crew(crew => {
+    (run, other) = (crew.request(["floor-a"]), crew.request(["floor-b"]))
+    expect refusal(crew.record(run)) == "409 not_released"
+    expect crew.prepare_next() == run
+    expect refusal(crew.record(other)) == "409 not_released"
+    expect crew.mechanic.post("/runs/{run}/readings", `{"readings":{"cd":1}}`).status() == 403
+    for bad in ["\{}", `{"Cd":1}`, `{"cd":0.1234567}`, `{"cd":1e10}`, `{"cd":1,"cd":2}`] {
+      expect crew.record(run, bad).status() == 400
+    }
+
+    expect crew.record(run, `{"drag_n":312.5,"lift_n":-1.2e2}`).status() == 200
+    expect refusal(crew.record(run)) == "409 not_released"
+    shown = crew.engineer.get("/runs/{run}")
+    expect shown.text_at("status") == "measured"
+    expect shown.json_at("readings") == `{"drag_n":312.500000,"lift_n":-120.000000}`
+    expect crew.next().text_at("run.id") == other
+  })
+}
+
+test "a slow request goes once it has been passed over the set number of times" {
+  limit = each(0, 2)
+  scenarios.run(main, settings: admin_settings + ["PASS_LIMIT={limit}"], () => {
+    crew = set_up()
+    slow = crew.request(["floor-a"])
+    for _ in 0..limit {
+      quick = crew.request([])
+      expect crew.run_next() == quick
+    }
+
+    // It keeps its own limit when the setting goes up.
+    kill()
+    start(["PASS_LIMIT=9"])
+    _ = crew.request([])
+    expect crew.engineer.get("/queue").int_at("waiting.1.pass_limit") == 9
+    expect crew.run_next() == slow
   })
 }

@@ -8,6 +8,7 @@ import ./access
 import ./catalog { PageSize }
 import ./configuration { Configuration }
 import ./parts { Name, Part }
+import ./readings { Readings }
 import ./refusals { conflict }
 import ./runs { Note, PartNames, Run, WindSpeed }
 import ./state { database, State }
@@ -58,9 +59,10 @@ fn check_buildable(state: State, names: [Name]) {
   _ = Configuration(wanted) catch e { fail refusals.unbuildable(e) }
 }
 
-type Status = queued | changeover | released
+type Status = queued | changeover | released | measured
 
 fn status(state: State, id: Str) -> Status {
+  if state.outcomes.has(id) { return :measured }
   if not state.tunnel.has_run(id) { return :queued }
   if state.tunnel.is_released() { :released } else { :changeover }
 }
@@ -73,6 +75,8 @@ pub data RunView is Json {
   parts: List<Name>,
   wind_kph: WindSpeed,
   note: Text,
+  ended_at: Moment?,
+  readings: Readings?,
 }
 
 pub fn view(state: State, id: Str, run: Run) -> RunView {
@@ -84,6 +88,8 @@ pub fn view(state: State, id: Str, run: Run) -> RunView {
     parts: run.parts,
     wind_kph: run.wind_kph,
     note: run.note,
+    ended_at: state.outcomes.get(id)?.at,
+    readings: state.readings(id),
   }
 }
 

@@ -1,5 +1,6 @@
-// What an engineer asks for.
+// What an engineer asks for, and how it ends.
 import ./parts { max_fitted, Name }
+import ./readings { Readings }
 
 pub type Tenths = Decimal(1)
 pub type WindSpeed = Tenths where 0 <= it <= 1_000  // in km/h
@@ -15,3 +16,6 @@ pub data Run {
   wind_kph: WindSpeed,
   note: Note,
 }
+
+pub type Ending = measured(Readings)
+pub data Outcome { ending: Ending, at: Moment }

@@ -5,7 +5,8 @@ import server/store
 import ./configuration { Configuration }
 import ./parts { Design, Name, Part }
 import ./queue { Queue }
-import ./runs { Run }
+import ./readings { Readings }
+import ./runs { Outcome, Run }
 import ./tunnel { Tunnel }
 
 pub type Role = engineer | mechanic | operator
@@ -31,6 +32,7 @@ pub type State {
   // by name
   pub catalog: store.Table<Text, Design, store.InMemory, CatalogIndexes> = store.Table(),
   pub runs: store.Table<Text, Run, store.InMemory, RunIndexes> = store.Table(),  // by id
+  pub outcomes: store.Table<Text, Outcome> = store.Table(),  // by run id, once it has ended
   pub queue: Queue = Queue(),
   pub tunnel: Tunnel = Tunnel(),
 }
@@ -59,12 +61,16 @@ pub fn State.part(self, name: Name) -> Part {
 // Returns a run that's in the queue or the tunnel.
 pub fn State.open_run(self, id: Str) -> Run { @runs.get(id) else panic("an open run is stored") }
 
+pub fn State.readings(self, run_id: Str) -> Readings? {
+  if @outcomes.get(run_id)?.ending is some(:measured(readings)) { readings } else { none }
+}
+
 pub State is saved_state.Stored {
   keeps_members = true
 
   fn rules(before: State, after: State, edit tx: Tx) {
     // A new table won't compile until it's listed here.
-    State { roles, catalog, runs, queue, tunnel } = after
+    State { roles, catalog, runs, outcomes, queue, tunnel } = after
 
     only_admin = roles.all_changes(before.roles, (_, _, _) => tx.role >= admin_role)
     tx.guard_rule("only an admin gives out roles", only_admin)
@@ -74,6 +80,18 @@ pub State is saved_state.Stored {
 
     requests_stay = runs.all_old_rows(before.runs, _ => false)
     tx.guard_rule("a request is never changed or removed", requests_stay)
+
+    outcomes_stay = outcomes.all_old_rows(before.outcomes, _ => false)
+    tx.guard_rule("an outcome is never changed or removed", outcomes_stay)
+
+    was_released = outcomes.all_changes(before.outcomes, (id, _, outcome) => {
+      outcome?.ending is not some(:measured(_))
+        or (before.tunnel.has_run(id)
+          and before.tunnel.is_released()
+          and before.has_role(tx.user_id, :operator))
+    })
+
+    tx.guard_rule("readings come from an operator, for the run that's released", was_released)
 
     is_mechanic = before.has_role(tx.user_id, :mechanic)
     tx.guard_rule("only a mechanic changes the car", is_mechanic or tunnel.car == before.tunnel.car)

@@ -24,10 +24,11 @@ test "a part is never removed from the catalog" {
     == "a part is never removed from the catalog"
 }
 
-// Max is a mechanic, and the car has a floor with a bumper over it.
+// Max is a mechanic, Olga is an operator, and the car has a floor with a bumper over it.
 fn with_car() -> State {
   var state = State {}
   state.roles.put("max", [:mechanic])
+  state.roles.put("olga", [:operator])
   for part in [floor_a, floor_b, bumper, wing] { state.catalog.put(part.name, part.design) }
 
   state.tunnel.fit("floor-a")
@@ -118,4 +119,25 @@ test "the car doesn't change while a run is released" {
   })
 
   expect broken == "the car doesn't change while a run is released"
+}
+
+fn measure(edit state: State, id: Str, drag: readings.Reading = 300) {
+  ending = runs.Ending.measured(Map.of_pairs([(Name("drag"), drag)]))
+  state.outcomes.put(id, Outcome { ending, at: Moment.epoch() })
+  state.tunnel.end_job()
+}
+
+test "readings come from an operator, for the run that's released" {
+  rule = "readings come from an operator, for the run that's released"
+  expect broken_rule(with_released_job(), "olga", state => measure(edit state, "first")) is none
+  expect broken_rule(with_released_job(), "max", state => measure(edit state, "first")) == rule
+  expect broken_rule(with_released_job(), "olga", state => measure(edit state, "second")) == rule
+  expect broken_rule(with_job(), "olga", state => measure(edit state, "first")) == rule
+}
+
+test "an outcome is never changed or removed" {
+  var before = with_released_job()
+  measure(edit before, "first")
+  expect broken_rule(before, "olga", state => measure(edit state, "first", 290))
+    == "an outcome is never changed or removed"
 }

@@ -49,3 +49,5 @@ pub fn Tunnel.release(edit self) -> Bool {
 pub fn Tunnel.hand_back(edit self) {
   if @job is some(job) { @job = Job { ..job, is_released: false } }
 }
+
+pub fn Tunnel.end_job(edit self) { @job = none }

@@ -7,8 +7,10 @@ import ./access
 import ./changeover { Changeover }
 import ./configuration { Configuration }
 import ./parts { Design, max_fitted, Name }
+import ./readings { Readings }
 import ./refusals { conflict }
 import ./requests { RunView }
+import ./runs { Outcome }
 import ./state { database, State }
 
 pub fn add_routes(edit router: http.Router<Text>) {
@@ -18,6 +20,7 @@ pub fn add_routes(edit router: http.Router<Text>) {
   router.write("POST /tunnel/steps", confirm_step)
   router.write("POST /runs/:id/release", release)
   router.write("DELETE /runs/:id/release", hand_back)
+  router.write("POST /runs/:id/readings", record_readings)
 }
 
 type Action = remove | fit
@@ -155,6 +158,24 @@ fn hand_back(caller: SignedIn<Text>, request: Request, id: Str) -> Response {
     check_released(state, id)
     state.tunnel.hand_back()
     http.json_of(200, view(state))
+  })
+}
+
+data NewReadings is Json { readings: Readings }
+
+fn record_readings(
+  caller: SignedIn<Text>,
+  request: Request,
+  id: Str,
+  new: NewReadings,
+) -> Response {
+  database.write(request, caller, (state, tx) => {
+    access.permit(state, tx, :record_readings)
+    check_released(state, id)
+    run = state.open_run(id)
+    state.outcomes.insert(id, Outcome { ending: :measured(new.readings), at: tx.now })
+    state.tunnel.end_job()
+    http.json_of(200, requests.view(state, id, run))
   })
 }
 
