@@ -79,6 +79,10 @@ fn new_run(parts: List<Text>) -> Text {
   json.object().put("parts", parts).put("wind_kph", 140).finish()
 }
 
+fn new_comparison(parts: List<Text>, other: Str) -> Text {
+  json.object().put("parts", parts).put("wind_kph", 100).put("compare_to", other).finish()
+}
+
 // Returns the run's id.
 fn Crew.request(self, parts: List<Text>) -> Text {
   @engineer.post("/runs", new_run(parts)).text_at("id")
@@ -389,5 +393,25 @@ test "a slow request goes once it has been passed over the set number of times" 
     _ = crew.request([])
     expect crew.engineer.get("/queue").int_at("waiting.1.pass_limit") == 9
     expect crew.run_next() == slow
+  })
+}
+
+test "the difference appears once both runs are measured, even if the baseline goes second" {
+  with_crew(crew => {
+    baseline = crew.request(["floor-a"])
+    run = crew.engineer.post("/runs", new_comparison(["wing-a"], baseline)).text_at("id")
+    expect crew.run_next(`{"drag_n":295.1,"lift_n":-40}`) == run
+    early = crew.engineer.get("/runs/{run}")
+    expect early.text_at("comparison.status") == "queued" and not early.contains("difference")
+
+    expect crew.run_next(`{"drag_n":300.3,"yaw_nm":2}`) == baseline
+    shown = crew.engineer.get("/runs/{run}")
+    expect shown.json_at("comparison.difference") == `{"drag_n":-5.200000}`
+    expect shown.text_at("comparison.run") == baseline
+    expect shown.json_at("comparison.wind_kph") == "140.0"
+    expect not crew.engineer.get("/runs/{baseline}").contains("comparison")
+
+    expect crew.engineer.post("/runs", new_comparison([], "unknown")).text_at("field")
+      == "compare_to"
   })
 }

@@ -7,3 +7,21 @@ pub type Reading = Amount where -1_000_000_000 <= it <= 1_000_000_000
 
 // The operator names the channels, as in "drag_n".
 pub type Readings = Map<Name, Reading> where 1 <= it.size <= 500, "must have 1 to 500 channels"
+
+// A channel that only one of the runs measured is left out, and isn't compared with zero.
+pub fn difference(own: Readings, other: Readings) -> Map<Name, Amount> {
+  claim every channel: Name {
+    if own.get(channel) is some(mine) and other.get(channel) is some(theirs) {
+      result.get(channel) is some(amount) and amount + theirs == mine
+    } else {
+      not result.has(channel)
+    }
+  }
+
+  var differences = Map<Name, Amount>()
+  for channel, reading in own {
+    if other.get(channel) is some(base) { differences[channel] = reading - base }
+  }
+
+  differences
+}

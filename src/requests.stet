@@ -8,7 +8,7 @@ import ./access
 import ./catalog { PageSize }
 import ./configuration { Configuration }
 import ./parts { Name, Part }
-import ./readings { Readings }
+import ./readings { Amount, Readings }
 import ./refusals { conflict }
 import ./runs { Note, PartNames, Run, WindSpeed }
 import ./state { database, State }
@@ -24,12 +24,18 @@ pub fn add_routes(edit router: http.Router<Text>) {
   router.read("GET /runs/:id", show_run)
 }
 
-data NewRun is Json { parts: PartNames, wind_kph: WindSpeed, note: Note = "" }
+data NewRun is Json {
+  parts: PartNames,
+  wind_kph: WindSpeed,
+  note: Note = "",
+  compare_to: Text? = none,
+}
 
 fn request_run(caller: SignedIn<Text>, request: Request, new: NewRun) -> Response {
   database.write(request, caller, (state, tx) => {
     access.permit(state, tx, :request_run)
     check_buildable(state, new.parts)
+    if new.compare_to is some(other) { check_comparable(state, other) }
     if state.queue.places.size >= max_waiting { fail conflict("queue_full", "The queue is full.") }
 
     id = tx.new_id()
@@ -40,6 +46,7 @@ fn request_run(caller: SignedIn<Text>, request: Request, new: NewRun) -> Respons
       parts: new.parts,
       wind_kph: new.wind_kph,
       note: new.note,
+      compare_to: new.compare_to,
     }
 
     state.runs.insert(id, run)
@@ -59,12 +66,35 @@ fn check_buildable(state: State, names: [Name]) {
   _ = Configuration(wanted) catch e { fail refusals.unbuildable(e) }
 }
 
+// The other run needn't have been measured yet, since the two may go in either order.
+fn check_comparable(state: State, id: Str) {
+  _ = error.check_field("compare_to", state.runs.get(id), "isn't a run")
+}
+
 type Status = queued | changeover | released | measured
 
 fn status(state: State, id: Str) -> Status {
   if state.outcomes.has(id) { return :measured }
   if not state.tunnel.has_run(id) { return :queued }
   if state.tunnel.is_released() { :released } else { :changeover }
+}
+
+// `difference` is there once both runs have been measured.
+data Comparison { run: Text, status: Status, wind_kph: WindSpeed, difference: Map<Name, Amount>? }
+
+fn compare(state: State, id: Str, other_id: Str) -> Comparison {
+  other = state.runs.get(other_id) else panic("a run is never removed")
+  difference = match (state.readings(id), state.readings(other_id)) {
+    (some(own), some(base)) => some(readings.difference(own, base))
+    else => none
+  }
+
+  Comparison {
+    run: other_id,
+    status: status(state, other_id),
+    wind_kph: other.wind_kph,
+    difference,
+  }
 }
 
 pub data RunView is Json {
@@ -77,6 +107,7 @@ pub data RunView is Json {
   note: Text,
   ended_at: Moment?,
   readings: Readings?,
+  comparison: Comparison?,
 }
 
 pub fn view(state: State, id: Str, run: Run) -> RunView {
@@ -90,6 +121,7 @@ pub fn view(state: State, id: Str, run: Run) -> RunView {
     note: run.note,
     ended_at: state.outcomes.get(id)?.at,
     readings: state.readings(id),
+    comparison: run.compare_to.map(other_id => compare(state, id, other_id)),
   }
 }
 

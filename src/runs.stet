@@ -15,6 +15,7 @@ pub data Run {
   parts: PartNames,
   wind_kph: WindSpeed,
   note: Note,
+  compare_to: Text? = none,  // another run's id
 }
 
 pub type Ending = measured(Readings)
