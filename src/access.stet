@@ -1,6 +1,7 @@
 // Who may do what. Everyone who's signed in may read everything, apart from the list of accounts.
 import error
 import server/saved_state { Tx }
+import ./runs { Run }
 import ./state { Role, State }
 
 pub type Action =
@@ -11,6 +12,8 @@ pub type Action =
   | release
   | hand_back
   | record_readings
+  | cancel_own
+  | cancel_any
 
 table may(role: Role, action: Action) -> Bool {
   :engineer or :mechanic | :describe_part                 => true
@@ -18,6 +21,8 @@ table may(role: Role, action: Action) -> Bool {
   :mechanic or :operator | :start_changeover              => true
   :mechanic              | :confirm_step or :release      => true
   :operator              | :hand_back or :record_readings => true
+  :engineer or :operator | :cancel_own                    => true
+  :operator              | :cancel_any                    => true
   _                      | _                              => false
 }
 
@@ -26,4 +31,14 @@ pub fn permit(state: State, tx: Tx, action: Action) {
   if not Role.all.any(role => may(role, action) and state.has_role(tx.user_id, role)) {
     fail error.forbidden("None of your roles allows that.", code: "wrong_role")
   }
+}
+
+// Once a run is released the wind may be on, so only an operator can call it off.
+pub fn permit_cancel(state: State, tx: Tx, id: Str, run: Run) {
+  is_released = state.tunnel.has_run(id) and state.tunnel.is_released()
+  permit(
+    state,
+    tx,
+    if run.engineer_id == tx.user_id and not is_released { :cancel_own } else { :cancel_any },
+  )
 }

@@ -114,6 +114,8 @@ fn Crew.run_next(self, readings: Str = `{"drag_n":300}`) -> Text {
   run
 }
 
+fn cancel(client: TestClient, run: Str) -> Reply { client.post("/runs/{run}/cancel", "") }
+
 // The steps in a view of the tunnel, as in "remove bumper".
 fn steps_in(tunnel: Reply) -> List<Text> {
   List.filled_by(tunnel.int_at("steps.size"), at => {
@@ -413,5 +415,49 @@ test "the difference appears once both runs are measured, even if the baseline g
 
     expect crew.engineer.post("/runs", new_comparison([], "unknown")).text_at("field")
       == "compare_to"
+  })
+}
+
+// ## Canceling
+
+test "an engineer cancels their own request, and an operator cancels anyone's" {
+  with_crew(crew => {
+    (first, second) = (crew.request([]), crew.request([]))
+    compared = crew.engineer.post("/runs", new_comparison([], first)).text_at("id")
+    for other in [hire(crew.admin, "ed", "engineer"), crew.mechanic] {
+      expect refusal(cancel(other, first)) == "403 wrong_role"
+    }
+
+    expect cancel(crew.engineer, first).text_at("status") == "canceled"
+    expect refusal(cancel(crew.engineer, first)) == "409 ended"
+    expect cancel(crew.operator, second).status() == 200
+    expect refusal(crew.engineer.post("/runs", new_comparison([], first)))
+      == "409 comparison_canceled"
+
+    expect crew.run_next() == compared
+    expect crew.engineer.get("/runs/{compared}").text_at("comparison.status") == "canceled"
+    expect refusal(cancel(crew.operator, compared)) == "409 ended"
+  })
+}
+
+test "after a changeover is canceled, the next one starts from the half-stripped car" {
+  with_crew(crew => {
+    crew.fit_all(["floor-a", "bumper"])
+    run = crew.request(["floor-b", "bumper"])
+    _ = crew.next()
+    _ = crew.step("remove", "bumper")
+    expect cancel(crew.engineer, run).status() == 200
+    _ = crew.request(["floor-a", "bumper"])
+    expect steps_in(crew.next()) == ["fit bumper"]
+  })
+}
+
+test "only an operator cancels a released run" {
+  with_crew(crew => {
+    _ = crew.request([])
+    run = crew.prepare_next()
+    expect refusal(cancel(crew.engineer, run)) == "403 wrong_role"
+    expect cancel(crew.operator, run).status() == 200
+    expect refusal(crew.record(run)) == "409 not_released"
   })
 }

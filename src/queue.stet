@@ -17,6 +17,12 @@ pub fn Queue.add(edit self, run: Str, pass_limit: Size) {
   @places.push(Place { run, pass_limit })
 }
 
+pub fn Queue.withdraw(edit self, run: Str) {
+  claim @places == (old @places).filter(place => place.run != run)
+
+  @places.retain(place => place.run != run)
+}
+
 // Takes out the request with the shortest changeover that can go next. `minutes` has the length of
 // each one's changeover.
 pub fn Queue.take_next(edit self, minutes: [Int]) -> Place {

@@ -10,7 +10,7 @@ import ./configuration { Configuration }
 import ./parts { Name, Part }
 import ./readings { Amount, Readings }
 import ./refusals { conflict }
-import ./runs { Note, PartNames, Run, WindSpeed }
+import ./runs { Note, Outcome, PartNames, Run, WindSpeed }
 import ./state { database, State }
 
 const max_waiting = 500
@@ -22,6 +22,7 @@ pub fn add_routes(edit router: http.Router<Text>) {
   router.write("POST /runs", request_run)
   router.read("GET /runs", list_runs)
   router.read("GET /runs/:id", show_run)
+  router.write("POST /runs/:id/cancel", cancel_run)
 }
 
 data NewRun is Json {
@@ -69,12 +70,34 @@ fn check_buildable(state: State, names: [Name]) {
 // The other run needn't have been measured yet, since the two may go in either order.
 fn check_comparable(state: State, id: Str) {
   _ = error.check_field("compare_to", state.runs.get(id), "isn't a run")
+  if status(state, id) is :canceled {
+    fail conflict("comparison_canceled", "The comparison run was canceled.")
+  }
 }
 
-type Status = queued | changeover | released | measured
+// The car is left as it is, and the next changeover starts from there.
+fn cancel_run(caller: SignedIn<Text>, request: Request, id: Str) -> Response {
+  database.write(request, caller, (state, tx) => {
+    run = error.found(state.runs.get(id))
+    access.permit_cancel(state, tx, id, run)
+    if state.outcomes.has(id) { fail conflict("ended", "That run has already ended.") }
+
+    state.outcomes.insert(id, Outcome { ending: :canceled, at: tx.now })
+    if state.tunnel.has_run(id) { state.tunnel.end_job() } else { state.queue.withdraw(id) }
+    http.json_of(200, view(state, id, run))
+  })
+}
+
+type Status = queued | changeover | released | measured | canceled
 
 fn status(state: State, id: Str) -> Status {
-  if state.outcomes.has(id) { return :measured }
+  if state.outcomes.get(id) is some(outcome) {
+    return match outcome.ending {
+      :measured(_) => :measured
+      :canceled => :canceled
+    }
+  }
+
   if not state.tunnel.has_run(id) { return :queued }
   if state.tunnel.is_released() { :released } else { :changeover }
 }

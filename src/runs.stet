@@ -18,5 +18,5 @@ pub data Run {
   compare_to: Text? = none,  // another run's id
 }
 
-pub type Ending = measured(Readings)
+pub type Ending = measured(Readings) | canceled
 pub data Outcome { ending: Ending, at: Moment }

@@ -61,6 +61,13 @@ pub fn State.part(self, name: Name) -> Part {
 // Returns a run that's in the queue or the tunnel.
 pub fn State.open_run(self, id: Str) -> Run { @runs.get(id) else panic("an open run is stored") }
 
+// Returns the ids of the runs that are in the queue or the tunnel.
+pub fn State.open_run_ids(self) -> List<Text> {
+  var ids = @queue.places.map(place => place.run)
+  if @tunnel.job is some(job) { ids.push(job.run) }
+  ids
+}
+
 pub fn State.readings(self, run_id: Str) -> Readings? {
   if @outcomes.get(run_id)?.ending is some(:measured(readings)) { readings } else { none }
 }
@@ -92,6 +99,11 @@ pub State is saved_state.Stored {
     })
 
     tx.guard_rule("readings come from an operator, for the run that's released", was_released)
+
+    open = Set.of(after.open_run_ids())
+    none_lost = before.open_run_ids().all(id => open.has(id) != outcomes.has(id))
+      and runs.all_changes(before.runs, (id, _, _) => open.has(id))
+    tx.guard_rule("a request is open until it's measured or canceled, and no longer", none_lost)
 
     is_mechanic = before.has_role(tx.user_id, :mechanic)
     tx.guard_rule("only a mechanic changes the car", is_mechanic or tunnel.car == before.tunnel.car)

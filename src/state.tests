@@ -141,3 +141,15 @@ test "an outcome is never changed or removed" {
   expect broken_rule(before, "olga", state => measure(edit state, "first", 290))
     == "an outcome is never changed or removed"
 }
+
+test "a request is open until it's measured or canceled, and no longer" {
+  rule = "a request is open until it's measured or canceled, and no longer"
+  canceled = Outcome { ending: :canceled, at: Moment.epoch() }
+  var before = with_job()
+  add_run(edit before, "second", [])
+  expect broken_rule(before, "olga", state => state.tunnel.end_job()) == rule
+  expect broken_rule(before, "olga", state => state.queue.withdraw("second")) == rule
+  expect broken_rule(before, "olga", state => state.outcomes.put("second", canceled)) == rule
+  expect broken_rule(before, "eve", state => state.runs.put("third", state.open_run("second")))
+    == rule
+}
