@@ -5,7 +5,9 @@ import json { Json }
 import server/http { Request, Response, SignedIn }
 import server/verbs { Verbs }
 import ./access
+import ./configuration { Configuration }
 import ./parts { Design, Name }
+import ./refusals { conflict }
 import ./state { database, State }
 
 const max_parts = 100_000
@@ -33,6 +35,7 @@ fn list_parts(_: SignedIn<Text>, request: Request, query: PartsQuery) -> PartsPa
   })
 }
 
+// This adds a part or corrects one. A correction applies at once, even to a changeover in progress.
 fn describe_part(caller: SignedIn<Text>, request: Request, name: Str, design: Design) -> Response {
   database.write(request, caller, (state, tx) => {
     access.permit(state, tx, :describe_part)
@@ -40,10 +43,11 @@ fn describe_part(caller: SignedIn<Text>, request: Request, name: Str, design: De
     check_covered_slots(state, design)
     is_new = not state.catalog.has(name)
     if is_new and state.catalog.size() >= max_parts {
-      fail error.conflict("The catalog is full.", code: "catalog_full")
+      fail conflict("catalog_full", "The catalog is full.")
     }
 
     state.catalog.put(name, design)
+    if not is_new { check_still_buildable(state, name) }
     http.json_of(if is_new { 201 } else { 200 }, PartView { name, design: format.Flat(design) })
   })
 }
@@ -56,4 +60,24 @@ fn check_covered_slots(state: State, design: Design) {
       fail error.with_field(refusal, "covers[{at}]")
     }
   }
+}
+
+fn check_still_buildable(state: State, corrected: Str) {
+  if not is_buildable(state, state.tunnel.car.keys()) {
+    fail conflict("breaks_car", "The parts on the car would no longer fit together.")
+  }
+
+  for id in state.open_run_ids() {
+    names = state.open_run(id).parts
+    if names.any(name => name == corrected) and not is_buildable(state, names) {
+      fail conflict("breaks_request", `The parts of run {run} would no longer fit together.`, [
+        ("run", id),
+      ])
+    }
+  }
+}
+
+fn is_buildable(state: State, names: [Name]) -> Bool {
+  _ = Configuration(names.map(name => state.part(name))) catch _ { return false }
+  true
 }

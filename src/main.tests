@@ -461,3 +461,34 @@ test "only an operator cancels a released run" {
     expect refusal(crew.record(run)) == "409 not_released"
   })
 }
+
+// ## Correcting a part
+
+test "a correction changes the steps of the changeover in progress" {
+  with_crew(crew => {
+    crew.fit_all(["bumper", "wing-a"])
+    _ = crew.request(["bumper", "wing-b"])
+    expect steps_in(crew.next()) == ["remove wing-a", "fit wing-b"]
+    expect crew.mechanic.put("/parts/bumper", design("nose", 10, ["wing"])).status() == 200
+    expect steps_in(crew.mechanic.get("/tunnel"))
+      == ["remove bumper", "remove wing-a", "fit wing-b", "fit bumper"]
+    expect refusal(crew.step("remove", "wing-a")) == "409 covered"
+  })
+}
+
+test "a correction can't make the car or an open request impossible" {
+  with_crew(crew => {
+    crew.fit_all(["floor-a", "bumper"])
+    expect refusal(crew.engineer.put("/parts/floor-a", design("floor", 1, ["nose"])))
+      == "409 breaks_car"
+
+    run = crew.request(["floor-b", "wing-a"])
+    if each(false, true) { _ = crew.next() }
+    moved = crew.engineer.put("/parts/wing-a", design("floor", 5))
+    expect refusal(moved) == "409 breaks_request" and moved.contains(run)
+    expect crew.mechanic.get("/tunnel").status() == 200
+
+    _ = cancel(crew.engineer, run)
+    expect crew.engineer.put("/parts/wing-a", design("floor", 5)).status() == 200
+  })
+}
