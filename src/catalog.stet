@@ -8,7 +8,7 @@ import ./access
 import ./configuration { Configuration }
 import ./parts { Design, Name }
 import ./refusals { conflict }
-import ./state { database, State }
+import ./state { database, scans_queue, State }
 
 const max_parts = 100_000
 
@@ -16,7 +16,7 @@ pub fn add_routes(edit router: http.Router<Text>) {
   router.read("GET /parts", list_parts)
 
   // allow(mass-assignment): a Design is nothing but what its sender says about the part.
-  router.write("PUT /parts/:name", describe_part)
+  router.with(scans_queue, group => group.write("PUT /parts/:name", describe_part))
 }
 
 pub type PageSize = Int where 1 <= it <= 200

@@ -1,5 +1,6 @@
 // The stored data, and the rules that every change to it has to follow.
 import json { Json }
+import server/http
 import server/saved_state { Tx }
 import server/store
 import ./configuration { Configuration }
@@ -40,6 +41,10 @@ pub type State {
 pub State is store.Tables
 
 pub const database = saved_state.Database<State>.new()
+
+// For a route whose change goes through every open request's parts. That usually takes
+// milliseconds, but over a second when the queue and each request are as large as they can be.
+pub const scans_queue: http.Options = http.Options { cpu: 10s }
 
 pub fn State.has_role(self, member_id: Str, role: Role) -> Bool {
   claim result == (@roles.row(member_id) is some(held) and held.has(role))

@@ -11,12 +11,12 @@ import ./readings { Readings }
 import ./refusals { conflict }
 import ./requests { RunView }
 import ./runs { Outcome }
-import ./state { database, State }
+import ./state { database, scans_queue, State }
 
 pub fn add_routes(edit router: http.Router<Text>) {
   router.read("GET /tunnel", show_tunnel)
   router.read("GET /queue", show_queue)
-  router.write("POST /tunnel/next", start_next)
+  router.with(scans_queue, group => group.write("POST /tunnel/next", start_next))
   router.write("POST /tunnel/steps", confirm_step)
   router.write("POST /runs/:id/release", release)
   router.write("DELETE /runs/:id/release", hand_back)

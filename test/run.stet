@@ -1,4 +1,4 @@
-// Checks the built server, on real sockets and files.
+// Runs the built server at the largest sizes that it accepts, on real sockets and files.
 import exec
 import json { Json }
 import settings
@@ -8,9 +8,18 @@ import web
 data Login is Json { name: Text, password: Text }
 data LoggedIn is Json { token: Text }
 data NewPerson is Json { name: Text, password: Text, roles: List<Text> }
+data Design is Json { slot: Text, covers: List<Text>, fit_minutes: Int, remove_minutes: Int }
+data NewRun is Json { parts: List<Text>, wind_kph: Int, note: Text, compare_to: Text? }
+data Step is Json { action: Text, part: Text }
+data NewReadings is Json { readings: Map<Text, Int> }
 data Created is Json { id: Text }
+data Tunnel is Json { car: List<Text>, run: Created?, steps: List<Step> }
 
 const password = "a long password"
+const max_parts = 200
+const max_covers = 20
+const max_waiting = 500
+const max_channels = 500
 
 // Starts the server, and waits until it says that it's ready.
 fn start() -> exec.Child {
@@ -38,14 +47,100 @@ fn log_in(name: Str) -> web.Client {
   api
 }
 
+// Names are as long as they can be, and differ only at the end.
+fn long_name(ending: Str) -> Text { ending.pad_start(64, 'x') }
+
+fn part_name(slot: Int, variant: Int) -> Text { long_name("{slot}-{variant}") }
+
+// Each part covers as many of the slots before its own as it can.
+fn describe_part(api: web.Client, slot: Int, variant: Int) {
+  design = Design {
+    slot: long_name("{slot}"),
+    covers: List.filled_by(min(slot, max_covers), back => long_name("{slot - back - 1}")),
+    fit_minutes: 10_000,
+    remove_minutes: 10_000,
+  }
+
+  _ = api.request("/parts/{part_name(slot, variant)}", web.Request {
+    method: "PUT",
+    body: :json(json.encode(design)),
+  })
+}
+
+fn new_run(variant: Int, compare_to: Text?) -> Text {
+  parts = List.filled_by(max_parts, slot => part_name(slot, variant)).reversed()
+  json.encode(NewRun { parts, wind_kph: 1_000, note: "n".repeat(2_000), compare_to })
+}
+
+fn expect_conflict(api: web.Client, path: Url, body: json.Whole) {
+  status = api.send(path, web.Request { method: "POST", body: :json(body) }).status()
+  if status != 409 { panic("a request over a limit wasn't refused") }
+}
+
+fn timed<T: Owned, E>(label: Str, work: fn() -> T fails E) -> T {
+  began = Clock.monotonic()
+  answer = work()
+  Console.print("{label}: {Clock.monotonic() - began}")
+  answer
+}
+
+// Takes the next run through its changeover to its readings, and returns its id.
+fn run_next(api: web.Client, step_count: Int, reading: Int) -> Text {
+  tunnel = timed("choose the next run", () => api.post_json<Tunnel>("/tunnel/next", "\{}"))
+  id = tunnel.run?.id else panic("no run started")
+  if tunnel.steps.size != step_count { panic("the changeover has the wrong number of steps") }
+  timed("confirm {step_count} steps", () => {
+    for step in tunnel.steps {
+      _ = api.post_json<Tunnel>("/tunnel/steps", json.encode(step))
+    }
+  })
+
+  _ = api.post_json<Tunnel>("/runs/{id}/release", "\{}")
+  readings =
+    Map.of_pairs(List.filled_by(max_channels, channel => (long_name("{channel}"), reading)))
+  api.post_json<Created>("/runs/{id}/readings", json.encode(NewReadings { readings })).id
+}
+
 fn main() {
   var server = start()
   person = NewPerson { name: "ann", password, roles: ["engineer", "mechanic", "operator"] }
   _ = log_in("admin").post_json<Created>("/crew", json.encode(person))
+  api = log_in("ann")
+  for slot in 0..max_parts {
+    for variant in 0..2 { describe_part(api, slot, variant) }
+  }
+
+  baseline = api.post_json<Created>("/runs", new_run(0, none)).id
+  _ = run_next(api, max_parts, -1_000_000_000)
+
+  // Neither the car nor the queue takes more than its limit.
+  describe_part(api, max_parts, 0)
+  expect_conflict(api, "/tunnel/steps", json.encode(Step {
+    action: "fit",
+    part: part_name(max_parts, 0),
+  }))
+
+  request = new_run(1, baseline)
+  timed("fill the queue", () => {
+    for _ in 0..max_waiting { _ = api.post_json<Created>("/runs", request) }
+  })
+
+  expect_conflict(api, "/runs", request)
+
+  timed("correct a part that every request names", () => describe_part(api, 0, 1))
+  _ = timed("list runs", () => api.get("/runs?limit=200"))
+  _ = timed("list parts", () => api.get("/parts?limit=200"))
+  _ = timed("show the queue", () => api.get("/queue"))
+  compared = run_next(api, 2 * max_parts, 1_000_000_000)
 
   _ = exec.stop(server, :kill, 0s)
-  server = start()
-  _ = log_in("ann")
+  server = timed("restart", () => start())
+  shown = json.parse(api.get_json<json.RawJson>("/runs/{compared}").text())
+  if shown.at("comparison").at("difference").at(long_name("0")).float() != 2e9 {
+    panic("the difference is wrong")
+  }
+
+  if api.get_json<Tunnel>("/tunnel").car.size != max_parts { panic("the car is lost") }
 
   // On Windows, :term is a kill.
   stopped = exec.stop(server, :term, 10s)
