@@ -1,6 +1,8 @@
 // These tests run the real server on a simulated network, disk and clock.
 import json
 import tasks
+import server/access_test { Customer }
+import server/request_search
 import server/scenarios { Reply, TestClient, anonymous, as_user, kill, start }
 
 with scenarios
@@ -491,4 +493,114 @@ test "a correction can't make the car or an open request impossible" {
     _ = cancel(crew.engineer, run)
     expect crew.engineer.put("/parts/wing-a", design("floor", 5)).status() == 200
   })
+}
+
+// ## Failures
+
+// Each call has its own idempotency key, so it's safe to send again.
+fn Crew.calls_for(self, run: Str) -> List<(TestClient, Text, Text)> {
+  [
+    (@mechanic.with_header("idempotency-key", "next"), "/tunnel/next", ""),
+    (
+      @mechanic.with_header("idempotency-key", "fit"),
+      "/tunnel/steps",
+      `{"action":"fit","part":"wing-a"}`,
+    ),
+    (@mechanic.with_header("idempotency-key", "release"), "/runs/{run}/release", ""),
+    (
+      @operator.with_header("idempotency-key", "read"),
+      "/runs/{run}/readings",
+      `{"readings":{"cd":1}}`,
+    ),
+  ]
+}
+
+test "whatever fails, acknowledged work is kept, and a retry doesn't pass anyone over twice" {
+  set_time_limit(5m)
+  with_crew(crew => {
+    (slow, run) = (crew.request(["floor-a"]), crew.request(["wing-a"]))
+    calls = crew.calls_for(run)
+    acknowledged = simulate(() => {
+      var count = 0
+      for (client, path, body) in calls {
+        if client.post(path, body).end is not :status(200) { break }
+        count += 1
+      }
+
+      count
+    })
+
+    // The call that was cut off may have been saved too.
+    statuses = ["queued", "changeover", "changeover", "released", "measured", "measured"]
+    expect statuses[acknowledged..acknowledged + 2].has(
+      crew.engineer.get("/runs/{run}").text_at("status")
+    )
+
+    for (client, path, body) in calls { expect client.post(path, body).status() == 200 }
+
+    expect crew.engineer.get("/runs/{run}").text_at("status") == "measured"
+    expect crew.engineer.get("/tunnel").json_at("car") == `["wing-a"]`
+    queue = crew.engineer.get("/queue")
+    expect queue.text_at("waiting.0.run") == slow and queue.int_at("waiting.0.times_passed") == 1
+  })
+}
+
+// ## Every route
+
+// The library's searches set up two customers. Here they're two shifts who share the one tunnel.
+// Each takes a run from start to finish, which shows the searches a request for every route.
+// Both have to send the same requests whatever is in the queue, so this doesn't follow a plan.
+fn set_up_shift(name: Str) -> Customer {
+  admin = log_in("admin")
+  crew = Crew {
+    admin,
+    engineer: hire(admin, "{name}-engineer", "engineer"),
+    mechanic: hire(admin, "{name}-mechanic", "mechanic"),
+    operator: hire(admin, "{name}-operator", "operator"),
+  }
+
+  _ = crew.engineer.put("/parts/floor-a", design("floor", 20))
+  _ = crew.engineer.put("/parts/floor-b", design("floor", 30))
+  _ = crew.engineer.put("/parts/bumper", design("nose", 10, ["floor"]))
+  baseline = crew.request([])
+  run = crew.next().text_at("run.id")
+  for part in ["floor-a", "bumper"] { _ = crew.step("fit", part) }
+
+  for part in ["bumper", "floor-a"] { _ = crew.step("remove", part) }
+
+  _ = crew.release(run)
+  _ = crew.operator.delete("/runs/{run}/release")
+  _ = crew.release(run)
+  _ = crew.record(run)
+  _ = cancel(crew.engineer, crew.request([]))
+  _ = crew.engineer.post("/runs", new_comparison(["floor-b", "bumper"], baseline))
+
+  spare = admin.post("/crew", new_person("{name}-spare", [])).text_at("id")
+  _ = admin.put("/crew/{spare}/roles", `{"roles":["mechanic"]}`)
+  leaver = admin.post("/crew", new_person("{name}-leaver", [])).text_at("id")
+  _ = admin.delete("/crew/{leaver}")
+
+  writes = "POST PUT DELETE /* except /login /logout /password"
+  Customer {
+    people: [crew.engineer, crew.mechanic, crew.operator],
+    staff: [admin],
+    staff_only: ["/crew/*"],
+    refused: [
+      (crew.engineer, "{writes} /parts/:name /runs /runs/:id/cancel"),
+      (crew.mechanic, "POST PUT DELETE /runs/:id/readings"),
+      (crew.operator, "POST PUT /parts/:name /runs /tunnel/steps /runs/:id/release"),
+    ],
+  }
+}
+
+test "each route refuses strangers, and the roles that it isn't for" {
+  set_time_limit(5m)
+  access_test.run(with_server, set_up_shift, [:shared("/*")])
+}
+
+// This sends thousands of generated requests, and fails if one breaks a rule in state.stet, causes
+// a panic or gets a 500.
+test "no sequence of requests breaks a rule" (seed: request_search.Seed) {
+  set_time_limit(5m)
+  request_search.run(with_server, seed, set_up_shift)
 }
