@@ -495,6 +495,58 @@ test "a correction can't make the car or an open request impossible" {
   })
 }
 
+// ## A model of a day's work
+
+type Variant = a | b
+data Wish { floor: Variant?, has_bumper: Bool, wing: Variant? }
+type Event = request(Wish) | run_next
+type Events = List<Event> where it.size <= 24
+
+fn Wish.parts(self) -> List<Text> {
+  var parts = List<Text>()
+  if @has_bumper { parts.push("bumper") }
+  if @floor is some(floor) { parts.push("floor-{floor.name}") }
+  if @wing is some(wing) { parts.push("wing-{wing.name}") }
+  parts
+}
+
+// This is worked out by hand for set_up's catalog.
+fn model_minutes(car: Wish, wish: Wish) -> Int {
+  floors = [car, wish].count(each => each.floor is not none and car.floor != wish.floor)
+  wings = [car, wish].count(each => each.wing is not none and car.wing != wish.wing)
+  moves_bumper = car.has_bumper != wish.has_bumper or floors > 0
+  20 * floors + 10 * [car, wish].count(each => each.has_bumper and moves_bumper) + 5 * wings
+}
+
+data Waiting { run: Text, wish: Wish, times_passed: Int = 0 }
+
+test "runs go in the order that a plain model gives, on the car that was asked for" (
+  events: Events,
+) {
+  with_crew(crew => {
+    var car = Wish { floor: none, has_bumper: false, wing: none }, waiting = List<Waiting>()
+
+    // The queue is emptied at the end, so that every request is seen to run.
+    for event in events + List.filled(events.size, Event.run_next) {
+      if event is :request(wish) {
+        waiting.push(Waiting { run: crew.request(wish.parts()), wish })
+      } else if not waiting.is_empty() {
+        last = waiting.find_where(each => each.times_passed == 3) else (waiting.size - 1)
+        next = waiting[..last + 1].find_min_by(each => model_minutes(car, each.wish))
+          else panic("one waits")
+        for edit passed in waiting[..next] { passed.times_passed += 1 }
+
+        chosen = waiting.remove(next)
+        expect crew.run_next() == chosen.run
+        car = chosen.wish
+        expect crew.operator.get("/tunnel").json_at("car") == json.encode(car.parts())
+      }
+    }
+
+    expect crew.operator.get("/queue").int_at("waiting.size") == 0
+  })
+}
+
 // ## Failures
 
 // Each call has its own idempotency key, so it's safe to send again.
