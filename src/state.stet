@@ -80,64 +80,103 @@ pub fn State.readings(self, run_id: Str) -> Readings? {
 pub State is saved_state.Stored {
   keeps_members = true
 
+  // Every rule is checked at each change. Those with a `proved require` are also proved for every
+  // route, including any that's added later.
   fn rules(before: State, after: State, edit tx: Tx) {
     // A new table won't compile until it's listed here.
     State { roles, catalog, runs, outcomes, queue, tunnel } = after
 
     only_admin = roles.all_changes(before.roles, (_, _, _) => tx.role >= admin_role)
-    tx.guard_rule("only an admin gives out roles", only_admin)
+    kept_only_admin = tx.keeps_rule("only an admin gives out roles", only_admin)
+    proved require kept_only_admin
 
     parts_stay = catalog.all_changes(before.catalog, (_, _, design) => design is not none)
-    tx.guard_rule("a part is never removed from the catalog", parts_stay)
+    kept_parts_stay = tx.keeps_rule("a part is never removed from the catalog", parts_stay)
+    proved require kept_parts_stay
 
-    requests_stay = runs.all_old_rows(before.runs, _ => false)
-    tx.guard_rule("a request is never changed or removed", requests_stay)
+    // ## Outcomes
 
     outcomes_stay = outcomes.all_old_rows(before.outcomes, _ => false)
-    tx.guard_rule("an outcome is never changed or removed", outcomes_stay)
+    kept_outcomes_stay = tx.keeps_rule("an outcome is never changed or removed", outcomes_stay)
+    proved require kept_outcomes_stay
 
+    is_operator = before.has_role(tx.user_id, :operator)
     was_released = outcomes.all_changes(before.outcomes, (id, _, outcome) => {
       outcome?.ending is not some(:measured(_))
-        or (before.tunnel.has_run(id)
-          and before.tunnel.is_released()
-          and before.has_role(tx.user_id, :operator))
+        or (is_operator and before.tunnel.has_run(id) and before.tunnel.is_released())
     })
 
-    tx.guard_rule("readings come from an operator, for the run that's released", was_released)
+    kept_was_released =
+      tx.keeps_rule("readings come from an operator, for the run that's released", was_released)
+    proved require kept_was_released
+
+    // ## Requests
+
+    requests_stay = runs.all_old_rows(before.runs, _ => false)
+    kept_requests_stay = tx.keeps_rule("a request is never changed or removed", requests_stay)
+    proved require kept_requests_stay
 
     open = Set.of(after.open_run_ids())
     none_lost = before.open_run_ids().all(id => open.has(id) != outcomes.has(id))
       and runs.all_changes(before.runs, (id, _, _) => open.has(id))
     tx.guard_rule("a request is open until it's measured or canceled, and no longer", none_lost)
 
-    is_mechanic = before.has_role(tx.user_id, :mechanic)
-    tx.guard_rule("only a mechanic changes the car", is_mechanic or tunnel.car == before.tunnel.car)
-
-    car = before.tunnel.car
-    none_covered = car.all(name => tunnel.car.has(name) or not before.is_covered(name))
-    tx.guard_rule("no part is removed while another covers it", none_covered)
-
-    none_blocked = tunnel.car.all(name => car.has(name) or before.has_room_for(name))
-    tx.guard_rule("no part is fitted under another, or in its slot", none_blocked)
-
-    is_locked = before.tunnel.is_released()
-    tx.guard_rule(
-      "the car doesn't change while a run is released",
-      not is_locked or tunnel.car == car,
-    )
-
-    if tunnel.job is some(job) and job.is_released and job != before.tunnel.job {
-      tx.guard_rule("only a mechanic releases a run", is_mechanic)
-      is_match = runs.get(job.run) is some(run) and Set.of(run.parts) == tunnel.car
-      tx.guard_rule("a run is released only when the car matches its request", is_match)
-    }
-
     if tunnel.job is some(job) and job.run != before.tunnel.job?.run {
       is_counted = counts_passes(before.queue, queue, job.run)
-      tx.guard_rule("a run that starts is counted against each request ahead of it", is_counted)
+      kept_is_counted =
+        tx.keeps_rule("a run that starts is counted against each request ahead of it", is_counted)
+      proved require kept_is_counted
     }
+
+    // ## Steps
+
+    car = before.tunnel.car
+    is_mechanic = before.has_role(tx.user_id, :mechanic)
+    kept_by_mechanic =
+      tx.keeps_rule("only a mechanic changes the car", is_mechanic or tunnel.car == car)
+    proved require kept_by_mechanic
+
+    none_covered = car.all(name => tunnel.car.has(name) or not before.is_covered(name))
+    kept_none_covered = tx.keeps_rule("no part is removed while another covers it", none_covered)
+    proved require kept_none_covered
+
+    none_blocked = tunnel.car.all(name => car.has(name) or before.has_room_for(name))
+    kept_none_blocked =
+      tx.keeps_rule("no part is fitted under another, or in its slot", none_blocked)
+    proved require kept_none_blocked
+
+    // ## Releases
+
+    if tunnel.job is some(job) and job.is_released and job != before.tunnel.job {
+      kept_is_mechanic = tx.keeps_rule("only a mechanic releases a run", is_mechanic)
+      proved require kept_is_mechanic
+
+      is_match = runs.get(job.run) is some(run) and Set.of(run.parts) == tunnel.car
+      tx.guard_rule("a run is released only when the car matches its request", is_match)
+      if not tx.skips_proof {
+        proved require if before.job_is_as_requested() { is_match }
+      }
+    }
+
+    if not tx.skips_proof {
+      proved require if before.job_is_as_requested() { after.job_is_as_requested() }
+    }
+
+    car_stays = not before.tunnel.is_released() or tunnel.car == car
+    kept_car_stays = tx.keeps_rule("the car doesn't change while a run is released", car_stays)
+    proved require kept_car_stays
   }
 }
+
+// The tunnel checks the car against its job's copy of the parts, so that has to be a true copy.
+spec fn State.job_is_as_requested(self) -> Bool {
+  if @tunnel.job is some(job) {
+    @runs.row(job.run) is some(run)
+      and every part: Name { job.parts.has(part) == run.parts.has(part) }
+  }
+}
+
+pub proof fn new_state_has_no_wrong_job() { claim State {}.job_is_as_requested() }
 
 // Only the rules call these, so that a slip in a route's checks isn't also a slip in the rules.
 
