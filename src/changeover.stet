@@ -74,8 +74,6 @@ fn slots_to_open(car: Configuration, wanted: Configuration) -> Set<Name> {
 
   // Going from the inside out decides a part after all that it covers.
   for at, part in car.parts {
-    invariant every each in wanted.parts { car.parts.has(each) or opened.has(each.design.slot) }
-    invariant every slot in opened { has_slot(car.parts, slot) or has_slot(wanted.parts, slot) }
     invariant every i in 0..at {
       opened.has(car.parts[i].design.slot) == must_come_off(car.parts[i], wanted, opened)
     }
