@@ -100,10 +100,15 @@ pub State is saved_state.Stored {
     kept_outcomes_stay = tx.keeps_rule("an outcome is never changed or removed", outcomes_stay)
     proved require kept_outcomes_stay
 
+    released_run = if before.tunnel.job is some(job) and job.is_released {
+      some(job.run)
+    } else {
+      none
+    }
+
     is_operator = before.has_role(tx.user_id, :operator)
     was_released = outcomes.all_changes(before.outcomes, (id, _, outcome) => {
-      outcome?.ending is not some(:measured(_))
-        or (is_operator and before.tunnel.has_run(id) and before.tunnel.is_released())
+      outcome?.ending is not some(:measured(_)) or (is_operator and released_run == id)
     })
 
     kept_was_released =
@@ -162,7 +167,7 @@ pub State is saved_state.Stored {
       proved require if before.job_is_as_requested() { after.job_is_as_requested() }
     }
 
-    car_stays = not before.tunnel.is_released() or tunnel.car == car
+    car_stays = released_run is none or tunnel.car == car
     kept_car_stays = tx.keeps_rule("the car doesn't change while a run is released", car_stays)
     proved require kept_car_stays
   }
