@@ -7,7 +7,8 @@ SPEC.md is a short brief. These are the answers that the service gives until the
 - **What does a part cover?** Slots, which are places on the car, and so whichever part is in them. A bumper that covers the floor also covers a floor panel that's designed next year.
 - **What are "the confirmed parts"?** The service's record of the car, which changes only when a mechanic confirms a step. A mechanic may confirm any step that's physically possible, even one that wasn't in the plan.
 - **Are readings private?** No. Everyone with an account sees every run, so an engineer can compare with a colleague's baseline.
-- **Can a wrong part description be corrected?** Only while the part is off the car and no open request names it.
+- **Can a wrong part description be corrected?** Yes, at any time, unless the car or an open request would then be impossible to build.
+- **What if someone forgets their password?** The service sends no mail, so the admin removes the account and adds it again. Their earlier runs then no longer count as their own.
 
 ## Rules that must always hold
 1. A run is released only when the confirmed parts match its request exactly, and the car can't change while it's released.
@@ -17,3 +18,20 @@ SPEC.md is a short brief. These are the answers that the service gives until the
 5. Readings belong to the run that was released, and nothing changes my request or its readings afterward.
 6. The difference that I'm shown is my reading minus that of the run I named.
 7. Only a mechanic confirms steps and releases a run, and only an operator records readings.
+
+## Other rules
+- The next run is the one with the shortest changeover from the car as it is. Later changeovers and wind speeds aren't considered.
+- A request is passed over when a later one starts its changeover. That still counts if the later one is then canceled.
+- A request lists the whole car, so a fitted part that it leaves out comes off.
+- A request is refused if two of its parts share a slot, or some cover each other in a ring.
+- A part can only cover a slot that some part in the catalog already goes in, which catches a misspelling.
+- Parts are never removed from the catalog. A correction applies at once, even to a changeover in progress.
+- A new service's car has no parts. Mechanics may confirm steps while no run is under way, which is how they record what's on it.
+- Canceling a run leaves the car as it is. An engineer can't edit a request, and a new one goes to the back of the queue.
+- A comparison run may be anyone's, at any wind speed, and needn't have been measured yet. A canceled one can't be named. If it's canceled later, there's no difference to show.
+- Readings are final. Each is within a billion of zero, and one with more than six decimal places is refused, not rounded.
+- A wind speed is 0 to 1,000 km/h, with at most one decimal place. A step takes 1 to 10,000 whole minutes.
+- The name of a part, a slot or a channel is 1 to 64 of a-z, 0-9, - and _.
+- The quotas are 200 parts on the car or in a request, 20 covered slots for a part, 500 waiting requests, 500 channels for a run, 2,000 bytes for a note and 100,000 parts in the catalog.
+- Someone may have several roles. The admin starts with none, and can't remove their own account.
+- A removed engineer's runs stay, with their name, and an operator can cancel any that are open.

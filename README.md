@@ -1,3 +1,118 @@
 # Wind Tunnel Run Order
 
-An HTTP service that gives a wind tunnel crew its next run and the parts changes for it.
+An HTTP service that gives a wind tunnel crew its next run and the parts changes for it. Engineers
+request runs. The service picks the one with the shortest changeover from the car as it stands,
+without passing anyone over too often, and lists the steps. Mechanics confirm each step and release
+the run, the operator records its readings, and the engineer sees them beside a comparison run's.
+
+## Running it
+
+    stet build
+    ADMIN_NAME=admin ADMIN_PASSWORD='a long password' tmp/main
+
+| Setting | Default | Meaning |
+|-|-|-|
+| `ADMIN_NAME`, `ADMIN_PASSWORD` | | The first account, which adds the others |
+| `PASS_LIMIT` | 3 | How many times a new request may be passed over. 0 is first come, first served |
+| `HOST`, `PORT` | 127.0.0.1, 8080 | Where it listens |
+| `HOSTS` | | The host names that it answers to, once it's deployed |
+| `DATA` | data | The folder for its data |
+
+## A first run
+
+Here Ann has all three roles, and swaps a floor that's under a bumper.
+
+```sh
+api=http://127.0.0.1:8080
+field() { python3 -c "import json, sys; print(json.load(sys.stdin)['$1'])"; }
+log_in() { token=$(curl -s $api/login --json "{\"name\":\"$1\",\"password\":\"$2\"}" | field token); }
+call() { curl -s -X "$1" "$api$2" -H "Authorization: Bearer $token" ${3:+--json "$3"}; echo; }
+
+log_in admin 'a long password'
+call POST /crew '{"name":"ann","password":"wind in the wires","roles":["engineer","mechanic","operator"]}'
+log_in ann 'wind in the wires'
+
+# Describe the parts from the inside out, and record what's on the car.
+call PUT /parts/floor-a '{"slot":"floor","fit_minutes":20,"remove_minutes":15}'
+call PUT /parts/floor-b '{"slot":"floor","fit_minutes":20,"remove_minutes":15}'
+call PUT /parts/bumper '{"slot":"nose","covers":["floor"],"fit_minutes":10,"remove_minutes":5}'
+call POST /tunnel/steps '{"action":"fit","part":"floor-a"}'
+call POST /tunnel/steps '{"action":"fit","part":"bumper"}'
+
+base=$(call POST /runs '{"parts":["floor-a","bumper"],"wind_kph":140}' | field id)
+trial=$(call POST /runs '{"parts":["floor-b","bumper"],"wind_kph":140,"compare_to":"'$base'"}' | field id)
+
+call POST /tunnel/next    # the baseline, which needs no steps
+call POST /runs/$base/release
+call POST /runs/$base/readings '{"readings":{"drag_n":312.5}}'
+
+call POST /tunnel/next    # the trial, with these four steps
+call POST /tunnel/steps '{"action":"remove","part":"bumper"}'
+call POST /tunnel/steps '{"action":"remove","part":"floor-a"}'
+call POST /tunnel/steps '{"action":"fit","part":"floor-b"}'
+call POST /tunnel/steps '{"action":"fit","part":"bumper"}'
+call POST /runs/$trial/release
+call POST /runs/$trial/readings '{"readings":{"drag_n":305.1}}'
+
+call GET /runs/$trial     # its comparison has "difference":{"drag_n":-7.400000}
+```
+
+## Routes
+
+| Route | Who | What it does |
+|-|-|-|
+| `POST /login` | anyone | Takes `name` and `password`, and returns a bearer `token` |
+| `POST /logout` | signed in | Ends the session |
+| `POST /password` | signed in | Takes `old_password` and `new_password`, and returns a new `token` |
+| `GET /crew`, `POST /crew` | admin | Lists people, or adds one with `name`, `password` and `roles` |
+| `PUT /crew/:id/roles`, `DELETE /crew/:id` | admin | Sets someone's `roles`, or removes them |
+| `PUT /parts/:name` | engineer, mechanic | Adds or corrects a part: its `slot`, the slots that it `covers`, `fit_minutes` and `remove_minutes` |
+| `GET /parts` | signed in | Lists the parts |
+| `POST /runs` | engineer | Requests a run: every one of its `parts`, `wind_kph`, and optionally `compare_to` and `note` |
+| `GET /runs`, `GET /runs/:id` | signed in | Shows runs, newest first, with `readings` and `comparison`. `?mine=true` lists your own |
+| `POST /runs/:id/cancel` | its engineer, operator | Cancels a run. Once it's released, only an operator can |
+| `GET /queue` | signed in | Lists the waiting requests, oldest first, with how often each was passed over |
+| `GET /tunnel` | signed in | Shows the `car`, the current `run`, and the `steps` and `minutes` that are left |
+| `POST /tunnel/next` | mechanic, operator | Chooses the next run, and starts its changeover |
+| `POST /tunnel/steps` | mechanic | Confirms a step: its `action` (`fit` or `remove`) and `part` |
+| `POST /runs/:id/release` | mechanic | Gives the car to the operator, if its parts match |
+| `DELETE /runs/:id/release` | operator | Hands the car back to the mechanics |
+| `POST /runs/:id/readings` | operator | Records `readings`, a number for each channel, and ends the run |
+| `GET /healthz` | anyone | Says whether the service is up |
+
+A run's `status` goes from `queued` to `changeover`, `released` and `measured`, or to `canceled`.
+`/parts` and `/runs` come in pages of `limit` (up to 200): pass a page's `next` as `from`. A refusal
+has an `error` code and a `message`. Send an `idempotency-key` header to make a write safe to retry.
+
+## What's proved, and what's tested
+
+Proved for every route, assuming that the server library and its store work as documented:
+- A run is released only when the confirmed parts are exactly the requested ones, and the car doesn't
+  change while it's released.
+- No step is accepted that removes a covered part, or fits one under another or into a taken slot,
+  going by the catalog at that moment.
+- Each run that starts is counted against every request ahead of it, and no request's count goes over
+  its limit.
+- Only a mechanic changes the car or releases a run. Readings are saved only by an operator, and only
+  for the released run. Only an admin gives out roles.
+- A request and its readings never change once they're saved.
+
+Proved of single functions. That the routes feed them the right values and send their answers is
+only tested:
+- Each step of a plan is possible when its turn comes, the plan ends with exactly the wanted parts,
+  and a wanted part comes off only if it's in the way of another step.
+- Of the requests that can go without passing anyone over too often, the one with the fewest minutes
+  is chosen, or the oldest if they tie. Each choice takes one off the most runs that anyone else can
+  still have to wait for.
+- A difference is the run's reading minus the other's, for just the channels that both have.
+
+Checked at every change, and not proved: a request stays in the queue or the tunnel until it's
+measured or canceled.
+
+Only tested:
+- A plan's minutes, and that no other steps are quicker, against a search of every sequence of steps.
+- That fair requests, steps and releases are accepted, and that impossible sets of parts never get
+  into the queue, even by a correction.
+- The other permissions, callers who act at the same time, and crashes, power cuts and retries.
+- The largest sizes. With 500 requests of 200 parts waiting, choosing the next run takes about 2 s,
+  and other writes wait for it.
