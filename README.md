@@ -91,8 +91,9 @@ Proved for every route, assuming that the server library and its store work as d
   change while it's released.
 - No step is accepted that removes a covered part, or fits one under another or into a taken slot,
   going by the catalog at that moment.
-- Each run that starts is counted against every request ahead of it, and no request's count goes over
-  its limit.
+- A request joins the back of the queue when it's made, and never again. It keeps its place and its
+  limit, its count goes up by one just when a later run starts, and the count never exceeds the limit.
+- A request stays in the queue or the tunnel until it's measured or canceled, and no longer.
 - Only a mechanic changes the car or releases a run. Readings are saved only by an operator, and only
   for the released run. Only an admin gives out roles.
 - A request and its readings never change once they're saved.
@@ -105,9 +106,6 @@ only tested:
   is chosen, or the oldest if they tie. Each choice takes one off the most runs that anyone else can
   still have to wait for.
 - A difference is the run's reading minus the other's, for just the channels that both have.
-
-Checked at every change, and not proved: a request stays in the queue or the tunnel until it's
-measured or canceled.
 
 Only tested:
 - A plan's minutes, and that no other steps are quicker, against a search of every sequence of steps.

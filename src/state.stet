@@ -1,11 +1,13 @@
 // The stored data, and the rules that every change to it has to follow.
+part pass_limit
+
 import json { Json }
 import server/http
 import server/saved_state { Tx }
 import server/store
 import ./configuration { Configuration }
 import ./parts { Design, Name, Part }
-import ./queue { Queue }
+import ./queue { Place, Queue }
 import ./readings { Readings }
 import ./runs { Outcome, Run }
 import ./tunnel { Tunnel }
@@ -124,13 +126,24 @@ pub State is saved_state.Stored {
     open = Set.of(after.open_run_ids())
     none_lost = before.open_run_ids().all(id => open.has(id) != outcomes.has(id))
       and runs.all_changes(before.runs, (id, _, _) => open.has(id))
+      and outcomes.all_changes(before.outcomes, (id, _, _) => before.runs.has(id))
     tx.guard_rule("a request is open until it's measured or canceled, and no longer", none_lost)
 
-    if tunnel.job is some(job) and job.run != before.tunnel.job?.run {
-      is_counted = counts_passes(before.queue, queue, job.run)
+    // ## The queue
+
+    if started_run(before, after) is some(started) {
+      is_counted = counts_passes(before.queue, queue, started)
       kept_is_counted =
         tx.keeps_rule("a run that starts is counted against each request ahead of it", is_counted)
       proved require kept_is_counted
+    }
+
+    places_stay = keeps_places(before, after)
+    tx.guard_rule("a request is queued once, and keeps its place, limit and count", places_stay)
+    if not tx.skips_proof {
+      proved require if before.runs_are_in_one_place() { places_stay }
+      proved require if before.runs_are_in_one_place() { none_lost }
+      proved require if before.runs_are_in_one_place() { after.runs_are_in_one_place() }
     }
 
     // ## Steps
@@ -181,6 +194,24 @@ spec fn State.job_is_as_requested(self) -> Bool {
   }
 }
 
+// The queue, the tunnel and the outcomes only have stored runs, and none of those twice.
+spec fn State.runs_are_in_one_place(self) -> Bool {
+  @queue.places.all_distinct(place => place.run)
+    and (every place in @queue.places {
+      @runs.row(place.run) is not none
+        and @outcomes.row(place.run) is none
+        and place.run != @tunnel.job?.run
+    })
+    and (if @tunnel.job is some(job) {
+      @runs.row(job.run) is not none and @outcomes.row(job.run) is none
+    })
+    and (every id: Text {
+      if @outcomes.row(id) is not none { @runs.row(id) is not none }
+    })
+}
+
+pub proof fn new_state_has_no_stray_run() { claim State {}.runs_are_in_one_place() }
+
 pub proof fn new_state_has_no_wrong_job() { claim State {}.job_is_as_requested() }
 
 // Only the rules call these, so that a slip in a route's checks isn't also a slip in the rules.
@@ -194,12 +225,5 @@ fn State.is_covered(self, name: Name) -> Bool {
 fn State.has_room_for(self, name: Name) -> Bool {
   @catalog.get(name) is some(new) and not @is_covered(name) and @tunnel.car.all(other => {
     @catalog.get(other) is some(fitted) and fitted.slot != new.slot
-  })
-}
-
-fn counts_passes(before: Queue, after: Queue, started: Str) -> Bool {
-  position = before.places.find_where(place => place.run == started) else return false
-  before.places[..position].all(was => {
-    after.places.any(now => now.run == was.run and now.times_passed > was.times_passed)
   })
 }

@@ -90,6 +90,93 @@ test "a run that starts is counted against each request ahead of it" {
     == "a run that starts is counted against each request ahead of it"
 }
 
+const keeps_place = "a request is queued once, and keeps its place, limit and count"
+
+// "second" has passed "first" over, and is in the tunnel. "first" and "third" are waiting.
+fn with_queue() -> State {
+  var state = with_car()
+  for id in ["first", "second", "third"] { add_run(edit state, id, []) }
+
+  state.tunnel.start(state.queue.take_next([9, 1, 9]).run, [])
+  state
+}
+
+fn requeue(edit state: State, id: Str, pass_limit: Size = 1) {
+  state.queue.withdraw(id)
+  state.queue.add(id, pass_limit)
+}
+
+fn cancel(edit state: State, id: Str) {
+  state.outcomes.put(id, Outcome { ending: :canceled, at: Moment.epoch() })
+  if state.tunnel.has_run(id) { state.tunnel.end_job() } else { state.queue.withdraw(id) }
+}
+
+test "a waiting request keeps its count, even if it's the only one" {
+  var before = with_queue()
+  cancel(edit before, "third")
+  expect broken_rule(before, "eve", state => requeue(edit state, "first")) == keeps_place
+}
+
+test "a waiting request keeps its limit" {
+  expect broken_rule(with_queue(), "eve", state => requeue(edit state, "third")) is none
+  expect broken_rule(with_queue(), "eve", state => requeue(edit state, "third", each(0, 2)))
+    == keeps_place
+}
+
+test "a waiting request isn't put behind a later one, old or new" {
+  var before = with_queue()
+  add_run(edit before, "fourth", [])
+  expect broken_rule(before, "eve", state => requeue(edit state, "third")) == keeps_place
+
+  broken = broken_rule(before, "eve", state => {
+    add_run(edit state, "fifth", [])
+    requeue(edit state, "fourth")
+  })
+
+  expect broken == keeps_place
+}
+
+test "a pass is only counted when a later run starts" {
+  var before = with_car()
+  for id in ["first", "second"] { add_run(edit before, id, []) }
+
+  expect broken_rule(before, "eve", state => cancel(edit state, each("first", "second"))) is none
+  broken =
+    broken_rule(before, "eve", state => cancel(edit state, state.queue.take_next([9, 1]).run))
+  expect broken == keeps_place
+}
+
+test "a run that's waiting, under way, ended or unknown isn't queued again" {
+  var before = with_queue()
+  cancel(edit before, "third")
+  id = each("first", "second", "third", "unknown")
+  expect broken_rule(before, "eve", state => state.queue.add(id, 1)) == keeps_place
+}
+
+test "a run doesn't go back from the tunnel to the queue" {
+  broken = broken_rule(with_queue(), "olga", state => {
+    state.tunnel.end_job()
+    state.queue.add("second", 1)
+  })
+
+  expect broken == keeps_place
+}
+
+test "a new request takes just one place" {
+  broken = broken_rule(with_queue(), "eve", state => {
+    add_run(edit state, "fourth", [])
+    state.queue.add("fourth", 1)
+  })
+
+  expect broken == keeps_place
+}
+
+test "a run that starts leaves the queue" {
+  var before = with_car()
+  add_run(edit before, "first", [])
+  expect broken_rule(before, "max", state => state.tunnel.start("first", [])) == keeps_place
+}
+
 // The run "first" is in the tunnel, and asks for `requested`. Its job has the car's parts.
 fn with_job(requested: List<Name> = ["floor-a", "bumper"]) -> State {
   var state = with_car()
@@ -152,4 +239,13 @@ test "a request is open until it's measured or canceled, and no longer" {
   expect broken_rule(before, "olga", state => state.outcomes.put("second", canceled)) == rule
   expect broken_rule(before, "eve", state => state.runs.put("third", state.open_run("second")))
     == rule
+
+  // A run can't end before it's requested, or be queued with an outcome.
+  expect broken_rule(before, "olga", state => state.outcomes.put("third", canceled)) == rule
+  broken = broken_rule(before, "eve", state => {
+    add_run(edit state, "third", [])
+    state.outcomes.put("third", canceled)
+  })
+
+  expect broken == rule
 }
