@@ -92,7 +92,8 @@ Proved for every route, assuming that the server library and its store work as d
 - No step is accepted that removes a covered part, or fits one under another or into a taken slot,
   going by the catalog at that moment.
 - A request joins the back of the queue when it's made, and never again. It keeps its place and its
-  limit, its count goes up by one just when a later run starts, and the count never exceeds the limit.
+  limit, and its count goes up by one just when a later run starts. However long it waits, no more
+  later runs start than its limit. That the limit is `PASS_LIMIT`'s value is only tested.
 - A request stays in the queue or the tunnel until it's measured or canceled, and no longer.
 - Only a mechanic changes the car or releases a run. Readings are saved only by an operator, and only
   for the released run. Only an admin gives out roles.

@@ -1,4 +1,5 @@
-// What `State.rules` asks of a change to the queue.
+// What `State.rules` asks of a change to the queue, and the proof that this is enough to keep the
+// pass limit over any number of changes.
 part of state
 
 fn started_run(before: State, after: State) -> Text? {
@@ -32,6 +33,14 @@ fn still_waiting(
   started: Text?,
   outcomes: store.Table<Text, Outcome>,
 ) -> List<Place> {
+  claim if places.all_distinct(place => place.run)
+      and (started is none or has_run(places, started)) {
+    waits_fairly(places, result, started)
+  }
+
+  claim every place in result { has_run(places, place.run) }
+
+  // These are the three things that routes do: nothing, cancel a request, and start one.
   spec none_ended = every place in places { outcomes.row(place.run) is none }
   claim if started is none and none_ended { result == places }
   claim every ended in places {
@@ -60,5 +69,95 @@ fn still_waiting(
     places.list()
   }
 
+  proof filter_keeps_order(counted, place => outcomes.row(place.run) is none)
   counted.filter(place => not outcomes.has(place.run))
+}
+
+// ## Any number of changes
+
+// Take a request that waits through all of `history`, and count the runs that start meanwhile and
+// weren't ahead of it at first. There are no more of those than the limit that it had then.
+pub proof fn nobody_is_passed_too_often(history: [State], at: Int) {
+  require waits_through(history, at)
+
+  spec places = history[0].queue.places
+  claim times_overtaken(history, places[..at]) <= places[at].pass_limit
+
+  count_covers_history(history, at)
+  last = history[history.size - 1].queue.places
+  prove has_run(last, places[at].run)
+}
+
+proof fn count_covers_history(history: [State], at: Int) {
+  require waits_through(history, at)
+
+  spec first = history[0].queue.places
+  spec last = history[history.size - 1].queue.places
+  claim every now_at, now in last {
+    if now.run == first[at].run {
+      now.pass_limit == first[at].pass_limit
+        and now.times_passed >= times_overtaken(history, first[..at])
+        and every other in last[..now_at] { has_run(first[..at], other.run) }
+    }
+  }
+
+  if history.size > 1 {
+    count_covers_history(history[..history.size - 1], at)
+    prove is_fair_change(history[history.size - 2], history[history.size - 1])
+    prove has_run(history[history.size - 2].queue.places, first[at].run)
+  }
+}
+
+// Whether `history` is a series of the server's states, and the request that's at this position in
+// the first is in the queue in all of them.
+spec fn waits_through(history: [State], at: Int) -> Bool {
+  not history.is_empty()
+    and history[0].runs_are_in_one_place()
+    and (every n in 1..history.size { is_fair_change(history[n - 1], history[n]) })
+    and 0 <= at < history[0].queue.places.size
+    and every state in history { has_run(state.queue.places, history[0].queue.places[at].run) }
+}
+
+// How many of the runs that start in `history` aren't among those `ahead`.
+spec fn times_overtaken(history: [State], ahead: [Place]) -> Int {
+  if history.size < 2 { return 0 }
+  started = started_run(history[history.size - 2], history[history.size - 1])
+  times_overtaken(history[..history.size - 1], ahead)
+    + if overtakes(started, ahead) { 1 } else { 0 }
+}
+
+spec fn overtakes(started: Text?, ahead: [Place]) -> Bool {
+  started is not none and not has_run(ahead, started)
+}
+
+// `State.rules` proves this of every change.
+spec fn is_fair_change(before: State, after: State) -> Bool {
+  waits_fairly(before.queue.places, after.queue.places, started_run(before, after))
+}
+
+// A request that still waits has the same limit, is told of any run that overtakes it, and has
+// nobody new ahead of it.
+spec fn waits_fairly(before: [Place], after: [Place], started: Text?) -> Bool {
+  every was_at, was in before {
+    every now_at, now in after {
+      if now.run == was.run {
+        passes = if overtakes(started, before[..was_at]) { 1 } else { 0 }
+        now.pass_limit == was.pass_limit
+          and now.times_passed == was.times_passed + passes
+          and every other in after[..now_at] { has_run(before[..was_at], other.run) }
+      }
+    }
+  }
+}
+
+spec fn has_run(places: [Place], run: Text?) -> Bool {
+  any place in places { place.run == run }
+}
+
+proof fn filter_keeps_order(places: [Place], keep: fn(Place) -> Bool) {
+  claim every now_at, now in places.filter(keep) {
+    any was_at, was in places {
+      now == was and every other in places.filter(keep)[..now_at] { places[..was_at].has(other) }
+    }
+  }
 }

@@ -144,6 +144,9 @@ pub State is saved_state.Stored {
       proved require if before.runs_are_in_one_place() { places_stay }
       proved require if before.runs_are_in_one_place() { none_lost }
       proved require if before.runs_are_in_one_place() { after.runs_are_in_one_place() }
+
+      // This follows from the rules above, and is what `nobody_is_passed_too_often` starts from.
+      prove if before.runs_are_in_one_place() { is_fair_change(before, after) }
     }
 
     // ## Steps
