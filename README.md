@@ -101,6 +101,7 @@ Proved for every route, assuming that the server library and its store work as d
 
 Proved of single functions. That the routes feed them the right values and send their answers is
 only tested:
+- A set of parts is refused just when two share a slot, or some cover each other in a ring.
 - Each step of a plan is possible when its turn comes, the plan ends with exactly the wanted parts,
   and a wanted part comes off only if it's in the way of another step.
 - Of the requests that can go without passing anyone over too often, the one with the fewest minutes
