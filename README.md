@@ -91,6 +91,8 @@ Proved for every route, assuming that the server library and its store work as d
   change while it's released.
 - No step is accepted that removes a covered part, or fits one under another or into a taken slot,
   going by the catalog at that moment.
+- The parts on the car, and those of each open request, are in the catalog and fit together, even
+  after a correction: no two share a slot, and none cover each other in a ring.
 - A request joins the back of the queue when it's made, and never again. It keeps its place and its
   limit, and its count goes up by one just when a later run starts. However long it waits, no more
   later runs start than its limit. That the limit is `PASS_LIMIT`'s value is only tested.
@@ -111,8 +113,7 @@ only tested:
 
 Only tested:
 - A plan's minutes, and that no other steps are quicker, against a search of every sequence of steps.
-- That fair requests, steps and releases are accepted, and that impossible sets of parts never get
-  into the queue, even by a correction.
+- That fair requests, steps and releases are accepted.
 - The other permissions, callers who act at the same time, and crashes, power cuts and retries.
 - The largest sizes. With 500 requests of 200 parts waiting, choosing the next run takes about 2 s,
   and other writes wait for it.

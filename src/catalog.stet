@@ -5,7 +5,6 @@ import json { Json }
 import server/http { Request, Response, SignedIn }
 import server/verbs { Verbs }
 import ./access
-import ./configuration { Configuration }
 import ./parts { Design, Name }
 import ./refusals { conflict }
 import ./state { database, scans_queue, State }
@@ -63,21 +62,27 @@ fn check_covered_slots(state: State, design: Design) {
 }
 
 fn check_still_buildable(state: State, corrected: Str) {
-  if not is_buildable(state, state.tunnel.car.keys()) {
+  claim if succeeds { state.can_build(state.tunnel.car.keys()) }
+  claim if succeeds {
+    every id: Text {
+      if state.is_open(id)
+          and state.runs.row(id) is some(run)
+          and run.parts.any(name => name == corrected) {
+        state.can_build(run.parts)
+      }
+    }
+  }
+
+  if not state.fits_together(state.tunnel.car.keys()) {
     fail conflict("breaks_car", "The parts on the car would no longer fit together.")
   }
 
   for id in state.open_run_ids() {
     names = state.open_run(id).parts
-    if names.any(name => name == corrected) and not is_buildable(state, names) {
+    if names.any(name => name == corrected) and not state.fits_together(names) {
       fail conflict("breaks_request", `The parts of run {run} would no longer fit together.`, [
         ("run", id),
       ])
     }
   }
-}
-
-fn is_buildable(state: State, names: [Name]) -> Bool {
-  _ = Configuration(names.map(name => state.part(name))) catch _ { return false }
-  true
 }

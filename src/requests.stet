@@ -58,12 +58,17 @@ fn request_run(caller: SignedIn<Text>, request: Request, new: NewRun) -> Respons
 
 // A request that can't be built would hold up the queue once it ran out of passes.
 fn check_buildable(state: State, names: [Name]) {
+  claim succeeds == state.can_build(names)
+
   var wanted = List<Part>()
   for at, name in names {
+    invariant state.are_named(wanted, names[..at])
+
     design = error.check_field("parts[{at}]", state.catalog.get(name), "isn't in the catalog")
     wanted.push(Part { name, design })
   }
 
+  proof state.names_stand_for_parts(names, wanted)
   _ = Configuration(wanted) catch e { fail refusals.unbuildable(e) }
 }
 

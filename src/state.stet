@@ -1,11 +1,11 @@
 // The stored data, and the rules that every change to it has to follow.
-part pass_limit
+part buildable, pass_limit
 
 import json { Json }
 import server/http
 import server/saved_state { Tx }
 import server/store
-import ./configuration { Configuration }
+import ./configuration { can_be_built, Configuration, Group, is_ring }
 import ./parts { Design, Name, Part }
 import ./queue { Place, Queue }
 import ./readings { Readings }
@@ -54,14 +54,15 @@ pub fn State.has_role(self, member_id: Str, role: Role) -> Bool {
   @roles.get(member_id) is some(roles) and roles.has(role)
 }
 
-// Routes refuse whatever would make the car or an open request unbuildable, so this can't fail for
-// those.
+// The rules keep the car and each open request buildable, so this can't fail for those.
 pub fn State.configuration(self, names: [Name]) -> Configuration {
   Configuration(names.map(name => @part(name))) catch _ { panic("these parts fit together") }
 }
 
 // Returns a part whose name has been stored, on the car or in a request.
 pub fn State.part(self, name: Name) -> Part {
+  claim result.name == name and @is_in_catalog(result)
+
   Part { name, design: @catalog.get(name) else panic("a stored name is in the catalog") }
 }
 
@@ -70,6 +71,8 @@ pub fn State.open_run(self, id: Str) -> Run { @runs.get(id) else panic("an open 
 
 // Returns the ids of the runs that are in the queue or the tunnel.
 pub fn State.open_run_ids(self) -> List<Text> {
+  claim every id: Text { result.has(id) == @is_open(id) }
+
   var ids = @queue.places.map(place => place.run)
   if @tunnel.job is some(job) { ids.push(job.run) }
   ids
@@ -165,6 +168,27 @@ pub State is saved_state.Stored {
     kept_none_blocked =
       tx.keeps_rule("no part is fitted under another, or in its slot", none_blocked)
     proved require kept_none_blocked
+
+    // ## Parts that fit together
+
+    // The rules on steps take one part at a time, and don't look at changes to the catalog.
+    none_corrected = catalog.all_old_rows(before.catalog, _ => false)
+    car_fits = (tunnel.car == car and none_corrected) or after.fits_together(tunnel.car.keys())
+    tx.guard_rule("the parts on the car fit together", car_fits)
+
+    new_requests_fit =
+      runs.all_new_values(before.runs, run => run.parts, names => after.fits_together(names))
+    requests_fit = new_requests_fit and catalog.all_changes(before.catalog, (name, was, _) => {
+      was is none or after.requests_fit_with(name)
+    })
+
+    tx.guard_rule("the parts of an open request fit together", requests_fit)
+    if not tx.skips_proof {
+      spec was_valid = before.runs_are_in_one_place() and before.all_can_be_built()
+      proved require if was_valid { car_fits }
+      proved require if was_valid { requests_fit }
+      proved require if was_valid { after.all_can_be_built() }
+    }
 
     // ## Releases
 

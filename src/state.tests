@@ -55,6 +55,45 @@ test "no part is fitted under another, or in its slot" {
     == "no part is fitted under another, or in its slot"
 }
 
+const car_fits = "the parts on the car fit together"
+
+fn describe(edit state: State, name: Name, slot: Name, covers: List<Name> = []) {
+  state.catalog.put(name, samples.part(name, slot, covers).design)
+}
+
+test "parts that are fitted in one change don't share a slot, or cover each other in a ring" {
+  var before = with_car()
+  describe(edit before, "wing-b", "wing")
+  describe(edit before, "flap", "flap", ["wing", "tab"])
+  describe(edit before, "tab", "tab", ["flap"])
+  (first, second, rule): (Name, Name, Text?) =
+    each(("wing", "flap", none), ("wing", "wing-b", car_fits), ("flap", "tab", car_fits))
+  broken = broken_rule(before, "max", state => {
+    state.tunnel.fit(first)
+    state.tunnel.fit(second)
+  })
+
+  expect broken == rule
+}
+
+test "a correction doesn't put two of the car's parts in one slot, or in a ring" {
+  before = with_car()
+  expect broken_rule(before, "max", state => describe(edit state, "bumper", "lip")) is none
+  expect broken_rule(before, "max", state => describe(edit state, "wing", "floor")) is none
+  expect broken_rule(before, "max", state => describe(edit state, "bumper", "floor")) == car_fits
+  expect broken_rule(before, "max", state => describe(edit state, "floor-a", "floor", ["nose"]))
+    == car_fits
+}
+
+test "a part isn't fitted by its old description in the change that corrects it" {
+  broken = broken_rule(with_car(), "max", state => {
+    state.tunnel.fit("wing")
+    describe(edit state, "wing", "nose")
+  })
+
+  expect broken == car_fits
+}
+
 fn add_run(edit state: State, id: Str, parts: List<Name>) {
   run = Run {
     engineer_id: "eve",
@@ -75,6 +114,29 @@ test "a request is never changed or removed" {
   expect broken_rule(before, "eve", state => add_run(edit state, "second", [])) is none
   expect broken_rule(before, "eve", state => add_run(edit state, "first", []))
     == "a request is never changed or removed"
+}
+
+const request_fits = "the parts of an open request fit together"
+
+test "a new request's parts are in the catalog, and fit together" {
+  var before = with_car()
+  describe(edit before, "tray", "floor", ["nose"])
+  parts: List<Name> = each(["anchor"], ["wing", "wing"], ["floor-a", "floor-b"], ["tray", "bumper"])
+  expect broken_rule(before, "eve", state => add_run(edit state, "first", parts)) == request_fits
+}
+
+test "a correction doesn't make a request impossible until it has ended" {
+  var before = with_car()
+  add_run(edit before, "first", ["floor-b", "wing"])
+  if each(false, true) {
+    before.tunnel.start(before.queue.take_next([0]).run, ["floor-b", "wing"])
+  }
+
+  expect broken_rule(before, "max", state => describe(edit state, "wing", "tail")) is none
+  expect broken_rule(before, "max", state => describe(edit state, "wing", "floor")) == request_fits
+
+  cancel(edit before, "first")
+  expect broken_rule(before, "max", state => describe(edit state, "wing", "floor")) is none
 }
 
 test "a run that starts is counted against each request ahead of it" {

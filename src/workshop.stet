@@ -98,6 +98,7 @@ fn confirm_step(caller: SignedIn<Text>, request: Request, step: Step) -> Respons
 
 fn remove(edit state: State, part: Name, slot: Name) {
   proved require not state.tunnel.is_released()
+  claim if (old state).car_can_be_built() { state.car_can_be_built() }
 
   if not state.tunnel.car.has(part) { fail conflict("not_fitted", "That part isn't on the car.") }
   check_uncovered(state, slot)
@@ -105,7 +106,8 @@ fn remove(edit state: State, part: Name, slot: Name) {
 }
 
 fn fit(edit state: State, part: Name, slot: Name) {
-  proved require not state.tunnel.is_released()
+  proved require not state.tunnel.is_released() and state.catalog.row(part)?.slot == slot
+  claim if (old state).car_can_be_built() { state.car_can_be_built() }
 
   if fitted_part(state, design => design.slot == slot) is some(other) {
     fail conflict("slot_taken", `{part} is in that slot.`, [("part", other)])
@@ -116,7 +118,9 @@ fn fit(edit state: State, part: Name, slot: Name) {
     fail conflict("car_full", "The car has too many parts.")
   }
 
+  spec was = state
   state.tunnel.fit(part)
+  proof was.uncovered_part_fits(was.tunnel.car.keys(), part, state.tunnel.car.keys())
 }
 
 fn check_uncovered(state: State, slot: Name) {

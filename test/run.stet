@@ -53,11 +53,11 @@ fn long_name(ending: Str) -> Text { ending.pad_start(64, 'x') }
 fn part_name(slot: Int, variant: Int) -> Text { long_name("{slot}-{variant}") }
 
 // Each part covers as many of the slots before its own as it can.
-fn describe_part(api: web.Client, slot: Int, variant: Int) {
+fn describe_part(api: web.Client, slot: Int, variant: Int, fit_minutes: Int = 10_000) {
   design = Design {
     slot: long_name("{slot}"),
     covers: List.filled_by(min(slot, max_covers), back => long_name("{slot - back - 1}")),
-    fit_minutes: 10_000,
+    fit_minutes,
     remove_minutes: 10_000,
   }
 
@@ -127,7 +127,7 @@ fn main() {
 
   expect_conflict(api, "/runs", request)
 
-  timed("correct a part that every request names", () => describe_part(api, 0, 1))
+  timed("correct a part that every request names", () => describe_part(api, 0, 1, 9_999))
   _ = timed("list runs", () => api.get("/runs?limit=200"))
   _ = timed("list parts", () => api.get("/parts?limit=200"))
   _ = timed("show the queue", () => api.get("/queue"))

@@ -1,0 +1,80 @@
+// What `State.rules` asks of the parts on the car, and of those in an open request.
+part of state
+
+// The rules and the routes both call this, so only its claim would notice a slip.
+pub fn State.fits_together(self, names: [Name]) -> Bool {
+  claim result == @can_build(names)
+
+  if not names.all(name => @catalog.has(name)) { return false }
+  named = names.map(name => @part(name))
+  proof @names_stand_for_parts(names, named)
+  _ = Configuration(named) catch _ { return false }
+  true
+}
+
+// Whether the parts of each open request that names this part fit together.
+fn State.requests_fit_with(self, part: Str) -> Bool {
+  claim if @all_can_be_built() { result }
+
+  @open_run_ids().all(id => {
+    run = @runs.get(id) else return true
+    not run.parts.any(name => name == part) or @fits_together(run.parts)
+  })
+}
+
+spec fn State.all_can_be_built(self) -> Bool {
+  @car_can_be_built() and every id: Text {
+    if @runs.row(id) is some(run) and @is_open(id) { @can_build(run.parts) }
+  }
+}
+
+pub spec fn State.car_can_be_built(self) -> Bool { @can_build(@tunnel.car.keys()) }
+
+pub proof fn new_state_can_be_built() { claim State {}.all_can_be_built() }
+
+pub spec fn State.is_open(self, id: Text) -> Bool {
+  has_run(@queue.places, id) or @tunnel.job?.run == id
+}
+
+// The parts are in the catalog, no two share a slot, and none cover each other in a ring.
+pub spec fn State.can_build(self, names: [Name]) -> Bool {
+  names.all_distinct(name => name)
+    and (every name in names { @catalog.row(name) is not none })
+    and (every a in names {
+      every b in names { a == b or @catalog.row(a)?.slot != @catalog.row(b)?.slot }
+    })
+    and every group: Group {
+      if is_ring(group.parts) {
+        any part in group.parts { not (names.has(part.name) and @is_in_catalog(part)) }
+      }
+    }
+}
+
+pub spec fn State.is_in_catalog(self, part: Part) -> Bool { @catalog.row(part.name) == part.design }
+
+pub spec fn State.are_named(self, parts: [Part], names: [Name]) -> Bool {
+  parts.size == names.size
+    and every at, part in parts { part.name == names[at] and @is_in_catalog(part) }
+}
+
+pub proof fn State.names_stand_for_parts(self, names: [Name], parts: [Part]) {
+  require @are_named(parts, names)
+  claim @can_build(names) == can_be_built(parts)
+
+  prove every part: Part {
+    parts.has(part) == (names.has(part.name) and @is_in_catalog(part))
+  }
+}
+
+// A part that goes on last is in no ring, since nothing covers it.
+pub proof fn State.uncovered_part_fits(self, names: [Name], added: Name, more: [Name]) {
+  require more.all_distinct(name => name)
+    and every name in more { name == added or names.has(name) }
+  require @catalog.row(added) is some(new) and every name in names {
+    @catalog.row(name) is some(fitted)
+      and fitted.slot != new.slot
+      and not fitted.covers.has(new.slot)
+  }
+
+  claim if @can_build(names) { @can_build(more) }
+}
