@@ -99,7 +99,9 @@ Proved for every route, assuming that the server library and its store work as d
 - A request stays in the queue or the tunnel until it's measured or canceled, and no longer.
 - Only a mechanic changes the car or releases a run. Readings are saved only by an operator, and only
   for the released run. Only an admin gives out roles.
-- A request and its readings never change once they're saved.
+- Parts are described, and runs are requested, started, handed back and canceled, only by the people
+  that the table above names. Nobody requests a run for someone else.
+- A request and its readings never change once they're saved, and its comparison run exists.
 
 Proved of single functions. That the routes feed them the right values and send their answers is
 only tested:
@@ -114,6 +116,6 @@ only tested:
 Only tested:
 - A plan's minutes, and that no other steps are quicker, against a search of every sequence of steps.
 - That fair requests, steps and releases are accepted.
-- The other permissions, callers who act at the same time, and crashes, power cuts and retries.
+- Who may read and manage accounts, callers who act at the same time, and crashes, power cuts and retries.
 - The largest sizes. With 500 requests of 200 parts waiting, choosing the next run takes about 2 s,
   and other writes wait for it.

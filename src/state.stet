@@ -126,6 +126,17 @@ pub State is saved_state.Stored {
     kept_requests_stay = tx.keeps_rule("a request is never changed or removed", requests_stay)
     proved require kept_requests_stay
 
+    other_exists = runs.all_new_values(
+      before.runs,
+      run => run.compare_to,
+      other => {
+        if other is some(id) { before.runs.has(id) } else { true }
+      },
+    )
+
+    kept_other_exists = tx.keeps_rule("a request is compared with an earlier one", other_exists)
+    proved require kept_other_exists
+
     open = Set.of(after.open_run_ids())
     none_lost = before.open_run_ids().all(id => open.has(id) != outcomes.has(id))
       and runs.all_changes(before.runs, (id, _, _) => open.has(id))
@@ -210,6 +221,40 @@ pub State is saved_state.Stored {
     car_stays = released_run is none or tunnel.car == car
     kept_car_stays = tx.keeps_rule("the car doesn't change while a run is released", car_stays)
     proved require kept_car_stays
+
+    release_stays = released_run is none or tunnel.job == before.tunnel.job
+    kept_release_stays =
+      tx.keeps_rule("only an operator ends a release", is_operator or release_stays)
+    proved require kept_release_stays
+
+    // ## Who may do the rest
+
+    is_engineer = before.has_role(tx.user_id, :engineer)
+    may_describe = catalog.all_changes(before.catalog, (_, _, _) => is_engineer or is_mechanic)
+    kept_may_describe =
+      tx.keeps_rule("only an engineer or a mechanic describes a part", may_describe)
+    proved require kept_may_describe
+
+    may_request = runs.all_new_values(
+      before.runs,
+      run => run.engineer_id,
+      id => is_engineer and id == tx.user_id,
+    )
+    kept_may_request =
+      tx.keeps_rule("only an engineer requests a run, and only for themselves", may_request)
+    proved require kept_may_request
+
+    may_start = started_run(before, after) is none or is_mechanic or is_operator
+    kept_may_start = tx.keeps_rule("only a mechanic or an operator starts a run", may_start)
+    proved require kept_may_start
+
+    may_cancel = outcomes.all_changes(before.outcomes, (id, _, outcome) => {
+      is_own = is_engineer and before.runs.get(id)?.engineer_id == tx.user_id
+      outcome?.ending is not some(:canceled) or is_own or is_operator
+    })
+
+    kept_may_cancel = tx.keeps_rule("only its engineer or an operator cancels a run", may_cancel)
+    proved require kept_may_cancel
   }
 }
 

@@ -24,9 +24,12 @@ test "a part is never removed from the catalog" {
     == "a part is never removed from the catalog"
 }
 
-// Max is a mechanic, Olga is an operator, and the car has a floor with a bumper over it.
+// Eve and Ed are engineers, Max is a mechanic and Olga is an operator. The car has a floor with a
+// bumper over it.
 fn with_car() -> State {
   var state = State {}
+  for id in ["eve", "ed"] { state.roles.put(id, [:engineer]) }
+
   state.roles.put("max", [:mechanic])
   state.roles.put("olga", [:operator])
   for part in [floor_a, floor_b, bumper, wing] { state.catalog.put(part.name, part.design) }
@@ -94,7 +97,7 @@ test "a part isn't fitted by its old description in the change that corrects it"
   expect broken == car_fits
 }
 
-fn add_run(edit state: State, id: Str, parts: List<Name>) {
+fn add_run(edit state: State, id: Str, parts: List<Name>, compare_to: Text? = none) {
   run = Run {
     engineer_id: "eve",
     engineer: "eve",
@@ -102,6 +105,7 @@ fn add_run(edit state: State, id: Str, parts: List<Name>) {
     parts,
     wind_kph: 140,
     note: "",
+    compare_to,
   }
 
   state.runs.put(id, run)
@@ -114,6 +118,15 @@ test "a request is never changed or removed" {
   expect broken_rule(before, "eve", state => add_run(edit state, "second", [])) is none
   expect broken_rule(before, "eve", state => add_run(edit state, "first", []))
     == "a request is never changed or removed"
+}
+
+test "a request is compared with an earlier one" {
+  var before = with_car()
+  add_run(edit before, "first", [])
+  expect broken_rule(before, "eve", state => add_run(edit state, "second", [], "first")) is none
+  other = each("second", "unknown")
+  expect broken_rule(before, "eve", state => add_run(edit state, "second", [], other))
+    == "a request is compared with an earlier one"
 }
 
 const request_fits = "the parts of an open request fit together"
@@ -310,4 +323,51 @@ test "a request is open until it's measured or canceled, and no longer" {
   })
 
   expect broken == rule
+}
+
+// Returns who can make this edit. Everyone else has to be refused by `rule`.
+fn allowed(before: State, rule: Str, make_edit: fn(edit State)) -> List<Str> {
+  ["admin", "eve", "ed", "max", "olga", ""].filter(user_id => {
+    broken = broken_rule(before, user_id, make_edit) else return true
+    expect broken == rule
+    false
+  })
+}
+
+test "only an operator ends a release" {
+  rule = "only an operator ends a release"
+  expect allowed(with_released_job(), rule, state => state.tunnel.hand_back()) == ["olga"]
+  expect allowed(with_released_job(), rule, state => cancel(edit state, "first")) == ["olga"]
+}
+
+test "only an engineer or a mechanic describes a part" {
+  rule = "only an engineer or a mechanic describes a part"
+  name: Name = each("wing", "new-wing")
+  expect allowed(with_car(), rule, state => describe(edit state, name, "tail"))
+    == ["eve", "ed", "max"]
+}
+
+test "only an engineer requests a run, and only for themselves" {
+  rule = "only an engineer requests a run, and only for themselves"
+  var before = with_car()
+  expect allowed(before, rule, state => add_run(edit state, "first", [])) == ["eve"]
+  before.roles.put("eve", [:mechanic, :operator])
+  expect allowed(before, rule, state => add_run(edit state, "first", [])).is_empty()
+}
+
+test "only a mechanic or an operator starts a run" {
+  rule = "only a mechanic or an operator starts a run"
+  var before = with_car()
+  add_run(edit before, "first", [])
+  expect allowed(before, rule, state => state.tunnel.start(state.queue.take_next([0]).run, []))
+    == ["max", "olga"]
+}
+
+test "only its engineer or an operator cancels a run" {
+  rule = "only its engineer or an operator cancels a run"
+  id = each("first", "second")
+  var before = with_queue()
+  expect allowed(before, rule, state => cancel(edit state, id)) == ["eve", "olga"]
+  before.roles.put("eve", [:mechanic])
+  expect allowed(before, rule, state => cancel(edit state, id)) == ["olga"]
 }
