@@ -1,4 +1,6 @@
 // Works out the steps from one configuration to another.
+part proofs/changeover
+
 import ./configuration { Configuration }
 import ./parts { blocks, covers, Name, Part }
 
@@ -6,9 +8,60 @@ import ./parts { blocks, covers, Name, Part }
 // that's only in the way is in both.
 pub data Changeover { remove: List<Part>, fit: List<Part> }
 
+pub type Action = remove | fit
+pub data Step { action: Action, part: Part }
+
+pub fn Changeover.steps(self) -> List<Step> {
+  claim @has_steps(result)
+
+  @remove.map(part => Step { action: :remove, part })
+    + @fit.map(part => Step { action: :fit, part })
+}
+
 pub fn Changeover.minutes(self) -> Int {
   @remove.sum(part => Int(part.design.remove_minutes))
     + @fit.sum(part => Int(part.design.fit_minutes))
+}
+
+// Mechanics can follow the plan's steps one after another, and that leaves just the wanted parts.
+pub proof fn plan_can_be_followed(car: Configuration, wanted: Configuration) {
+  claim leads_to(plan(car, wanted).steps(), car.parts, wanted.parts)
+
+  changeover = plan(car, wanted)
+  steps = changeover.steps()
+  prove every at in 0..=steps.size {
+    every part: Part {
+      is_on(part, car.parts, steps[..at]) == changeover.leaves_on(part, car.parts, at)
+    }
+  } by {
+    changeover.follow(steps, car.parts, at)
+  }
+
+  prove every part: Part {
+    is_on(part, car.parts, steps) == changeover.leaves_on(part, car.parts, steps.size)
+  } by {
+    changeover.follow(steps, car.parts, steps.size)
+  }
+}
+
+// Whether each step is possible when its turn comes, and they take the car to just `wanted`.
+pub spec fn leads_to(steps: [Step], car: [Part], wanted: [Part]) -> Bool {
+  (every at, step in steps { is_possible(step, car, steps[..at]) })
+    and every part: Part { is_on(part, car, steps) == wanted.has(part) }
+}
+
+spec fn is_possible(step: Step, car: [Part], done: [Step]) -> Bool {
+  match step.action {
+    :remove => is_on(step.part, car, done)
+      and every other: Part { not (is_on(other, car, done) and covers(other, step.part)) }
+    :fit => every other: Part { not (is_on(other, car, done) and blocks(other, step.part)) }
+  }
+}
+
+// Whether `part` is on the car once these steps are done.
+spec fn is_on(part: Part, car: [Part], done: [Step]) -> Bool {
+  last = done.last() else return car.has(part)
+  if last.part == part { last.action is :fit } else { is_on(part, car, done[..done.size - 1]) }
 }
 
 pub fn plan(car: Configuration, wanted: Configuration) -> Changeover {

@@ -56,8 +56,9 @@ test "a plan can be followed, and no other steps are quicker" (
     changeover =
       plan(Configuration(samples.pick(parts, start)), Configuration(samples.pick(parts, wanted)))
     var car = start
-    for part in changeover.remove + changeover.fit {
-      at = parts.find(part) else panic("the plan has an unknown part")
+    for step in changeover.steps() {
+      at = parts.find(step.part) else panic("the plan has an unknown part")
+      expect (step.action is :remove) == samples.pick(parts, car).has(step.part)
       car = toggle(parts, car, at) else panic("the plan has an impossible step")
     }
 

@@ -4,7 +4,7 @@ import json { Json }
 import server/http { Request, Response, SignedIn }
 import server/verbs { Verbs }
 import ./access
-import ./changeover { Changeover }
+import ./changeover { Action, Changeover }
 import ./configuration { Configuration }
 import ./parts { Design, max_fitted, Name }
 import ./readings { Readings }
@@ -23,7 +23,6 @@ pub fn add_routes(edit router: http.Router<Text>) {
   router.write("POST /runs/:id/readings", record_readings)
 }
 
-type Action = remove | fit
 data Step is Json { action: Action, part: Name }
 
 // `steps` and `minutes` are what's left of the changeover.
@@ -39,8 +38,7 @@ fn view(state: State) -> TunnelView {
   TunnelView {
     car,
     run: requests.view(state, job.run, state.open_run(job.run)),
-    steps: plan.remove.map(part => Step { action: :remove, part: part.name })
-      + plan.fit.map(part => Step { action: :fit, part: part.name }),
+    steps: plan.steps().map(step => Step { action: step.action, part: step.part.name }),
     minutes: plan.minutes(),
   }
 }
