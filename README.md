@@ -108,13 +108,13 @@ only tested:
 - A set of parts is refused just when two share a slot, or some cover each other in a ring.
 - Each step of a plan is possible when its turn comes, the plan ends with exactly the wanted parts,
   and a wanted part comes off only if it's in the way of another step.
+- A plan's minutes are the sum of its steps' minutes, and no other steps get there sooner.
 - Of the requests that can go without passing anyone over too often, the one with the fewest minutes
   is chosen, or the oldest if they tie. Each choice takes one off the most runs that anyone else can
   still have to wait for.
 - A difference is the run's reading minus the other's, for just the channels that both have.
 
 Only tested:
-- A plan's minutes, and that no other steps are quicker, against a search of every sequence of steps.
 - That fair requests, steps and releases are accepted.
 - Who may read and manage accounts, callers who act at the same time, and crashes, power cuts and retries.
 - The largest sizes. With 500 requests of 200 parts waiting, choosing the next run takes about 2 s,

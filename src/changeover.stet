@@ -12,13 +12,15 @@ pub type Action = remove | fit
 pub data Step { action: Action, part: Part }
 
 pub fn Changeover.steps(self) -> List<Step> {
-  claim @has_steps(result)
+  claim result == @listed()
 
   @remove.map(part => Step { action: :remove, part })
     + @fit.map(part => Step { action: :fit, part })
 }
 
 pub fn Changeover.minutes(self) -> Int {
+  claim result == total_minutes(@listed()) by { @add_up(@listed()) }
+
   @remove.sum(part => Int(part.design.remove_minutes))
     + @fit.sum(part => Int(part.design.fit_minutes))
 }
@@ -41,6 +43,29 @@ pub proof fn plan_can_be_followed(car: Configuration, wanted: Configuration) {
     is_on(part, car.parts, steps) == changeover.leaves_on(part, car.parts, steps.size)
   } by {
     changeover.follow(steps, car.parts, steps.size)
+  }
+}
+
+// No way of getting from the car to the wanted parts takes fewer minutes than the plan says.
+pub proof fn no_steps_are_quicker(car: Configuration, wanted: Configuration, steps: [Step]) {
+  require leads_to(steps, car.parts, wanted.parts)
+  claim plan(car, wanted).minutes() <= total_minutes(steps)
+
+  changeover = plan(car, wanted)
+  planned = changeover.listed()
+  forced_steps(steps, car.parts, wanted.parts)
+  changeover.removals_are_forced(steps, car.parts, wanted.parts, 0)
+  prove every step in planned { steps.has(step) }
+  prove planned.all_distinct(step => step)
+  fewer_steps_are_quicker(planned, steps)
+}
+
+pub spec fn total_minutes(steps: [Step]) -> Int { steps.sum(step => minutes_of(step)) }
+
+spec fn minutes_of(step: Step) -> Int {
+  match step.action {
+    :remove => step.part.design.remove_minutes
+    :fit => step.part.design.fit_minutes
   }
 }
 
