@@ -109,6 +109,7 @@ only tested:
 - Each step of a plan is possible when its turn comes, the plan ends with exactly the wanted parts,
   and a wanted part comes off only if it's in the way of another step.
 - A plan's minutes are the sum of its steps' minutes, and no other steps get there sooner.
+- Any possible step is accepted, up to the car's quota, and moves just that part.
 - Of the requests that can go without passing anyone over too often, the one with the fewest minutes
   is chosen, or the oldest if they tie. Each choice takes one off the most runs that anyone else can
   still have to wait for.

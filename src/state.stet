@@ -56,6 +56,10 @@ pub fn State.has_role(self, member_id: Str, role: Role) -> Bool {
 
 // The rules keep the car and each open request buildable, so this can't fail for those.
 pub fn State.configuration(self, names: [Name]) -> Configuration {
+  claim every part: Part {
+    result.parts.has(part) == (names.has(part.name) and @is_in_catalog(part))
+  }
+
   Configuration(names.map(name => @part(name))) catch _ { panic("these parts fit together") }
 }
 

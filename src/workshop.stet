@@ -96,6 +96,17 @@ fn confirm_step(caller: SignedIn<Text>, request: Request, step: Step) -> Respons
 
 fn remove(edit state: State, part: Name, slot: Name) {
   proved require not state.tunnel.is_released()
+
+  // Any part that's fitted and uncovered can come off, and no other part moves.
+  claim succeeds
+    == ((old state).tunnel.car.has(part)
+      and not has_fitted(old state, design => design.covers.has(slot)))
+  claim if succeeds {
+    every name: Name {
+      state.tunnel.car.has(name) == (name != part and (old state).tunnel.car.has(name))
+    }
+  }
+
   claim if (old state).car_can_be_built() { state.car_can_be_built() }
 
   if not state.tunnel.car.has(part) { fail conflict("not_fitted", "That part isn't on the car.") }
@@ -105,6 +116,17 @@ fn remove(edit state: State, part: Name, slot: Name) {
 
 fn fit(edit state: State, part: Name, slot: Name) {
   proved require not state.tunnel.is_released() and state.catalog.row(part)?.slot == slot
+
+  // Any part whose slot is free and uncovered can go on, until the car is full.
+  claim succeeds
+    == ((old state).tunnel.car.size < max_fitted
+      and not has_fitted(old state, design => design.slot == slot or design.covers.has(slot)))
+  claim if succeeds {
+    every name: Name {
+      state.tunnel.car.has(name) == (name == part or (old state).tunnel.car.has(name))
+    }
+  }
+
   claim if (old state).car_can_be_built() { state.car_can_be_built() }
 
   if fitted_part(state, design => design.slot == slot) is some(other) {
@@ -130,11 +152,20 @@ fn check_uncovered(state: State, slot: Name) {
 }
 
 fn fitted_part(state: State, test: fn(Design) -> Bool) -> Name? {
+  claim (result is not none) == has_fitted(state, test)
+  claim if result is none {
+    every name in state.tunnel.car { state.catalog.row(name) is not none }
+  }
+
   for name in state.tunnel.car {
     if test(state.part(name).design) { return name }
   }
 
   none
+}
+
+spec fn has_fitted(state: State, test: fn(Design) -> Bool) -> Bool {
+  any name in state.tunnel.car { state.catalog.row(name) is some(design) and test(design) }
 }
 
 // Matching parts aren't enough by themselves, since someone may still be working on the car.
