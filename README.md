@@ -113,7 +113,8 @@ only tested:
 - Of the requests that can go without passing anyone over too often, the one with the fewest minutes
   is chosen, or the oldest if they tie. Each choice takes one off the most runs that anyone else can
   still have to wait for.
-- A difference is the run's reading minus the other's, for just the channels that both have.
+- A run is shown with its saved readings. Once it and the run that it names are measured, its
+  difference is its reading minus that run's, for just the channels that both have.
 
 Only tested:
 - That fair requests, steps and releases are accepted.

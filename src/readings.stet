@@ -10,13 +10,7 @@ pub type Readings = Map<Name, Reading> where 1 <= it.size <= 500, "must have 1 t
 
 // A channel that only one of the runs measured is left out, and isn't compared with zero.
 pub fn difference(own: Readings, other: Readings) -> Map<Name, Amount> {
-  claim every channel: Name {
-    if own.get(channel) is some(mine) and other.get(channel) is some(theirs) {
-      result.get(channel) is some(amount) and amount + theirs == mine
-    } else {
-      not result.has(channel)
-    }
-  }
+  claim is_difference(result, own, other)
 
   var differences = Map<Name, Amount>()
   for channel, reading in own {
@@ -24,4 +18,14 @@ pub fn difference(own: Readings, other: Readings) -> Map<Name, Amount> {
   }
 
   differences
+}
+
+pub spec fn is_difference(differences: Map<Name, Amount>, own: Readings, other: Readings) -> Bool {
+  every channel: Name {
+    if own.get(channel) is some(mine) and other.get(channel) is some(theirs) {
+      differences.get(channel) is some(amount) and amount + theirs == mine
+    } else {
+      not differences.has(channel)
+    }
+  }
 }

@@ -139,6 +139,19 @@ pub data RunView is Json {
 }
 
 pub fn view(state: State, id: Str, run: Run) -> RunView {
+  claim result.readings == measured(state, id)
+
+  // The difference is this run's readings minus those of the run that it names, once both have
+  // them.
+  claim result.comparison?.run == run.compare_to
+  claim if run.compare_to is some(other_id)
+      and measured(state, id) is some(own)
+      and measured(state, other_id) is some(other) {
+    result.comparison?.difference is some(shown) and readings.is_difference(shown, own, other)
+  } else {
+    result.comparison?.difference is none
+  }
+
   RunView {
     id,
     status: status(state, id),
@@ -151,6 +164,10 @@ pub fn view(state: State, id: Str, run: Run) -> RunView {
     readings: state.readings(id),
     comparison: run.compare_to.map(other_id => compare(state, id, other_id)),
   }
+}
+
+spec fn measured(state: State, id: Str) -> Readings? {
+  if state.outcomes.row(id)?.ending is some(:measured(values)) { values } else { none }
 }
 
 fn show_run(_: SignedIn<Text>, request: Request, id: Str) -> RunView {
