@@ -117,7 +117,8 @@ only tested:
   difference is its reading minus that run's, for just the channels that both have.
 
 Only tested:
-- That fair requests, steps and releases are accepted.
+- That the routes accept what's fair, feed those functions the right values and send their answers.
+  Generated days of work, with corrections, cancellations and restarts, are compared with a slow model.
 - Who may read and manage accounts, callers who act at the same time, and crashes, power cuts and retries.
 - The largest sizes. With 500 requests of 200 parts waiting, choosing the next run takes about 2 s,
   and other writes wait for it.

@@ -1,4 +1,4 @@
-import ./samples { bumper, floor_a, floor_b, names, splitter, wing }
+import ./samples { bumper, floor_a, floor_b, names, shortest_times, splitter, toggle, wing }
 
 fn steps(car: [Part], wanted: [Part]) -> Text {
   changeover = plan(Configuration(car), Configuration(wanted))
@@ -16,33 +16,6 @@ test "swapping the floor takes off what's over it, and leaves the wing alone" {
 
 test "a part is in the way of an empty slot that it covers" {
   expect steps([bumper], [bumper, floor_a]) == "off: bumper; on: floor-a bumper; 40 min"
-}
-
-// The model's car is a set of bits, one for each of `parts`. This returns the car after one part is
-// taken off or put on, or none if that can't be done.
-fn toggle(parts: [Part], car: Int, at: Int) -> Int? {
-  slot = parts[at].design.slot
-  others = samples.pick(parts, car & ~(1 << at))
-  if others.any(other => other.design.slot == slot or other.design.covers.has(slot)) { return none }
-  car ^ (1 << at)
-}
-
-// Tries every sequence of steps, and returns the fewest minutes to each car that can be reached.
-fn shortest_times(parts: [Part], start: Int) -> Map<Int, Int> {
-  var best = Map.of_pairs([(start, 0)]), pending = Deque<Int>()
-  pending.push_back(start)
-  while pending.pop_front() is some(car) {
-    for at, part in parts {
-      next = toggle(parts, car, at) else continue
-      minutes = best[car]
-        + if next > car { part.design.fit_minutes } else { part.design.remove_minutes }
-      if best.get(next) is some(known) and known <= minutes { continue }
-      best[next] = minutes
-      pending.push_back(next)
-    }
-  }
-
-  best
 }
 
 test "a plan can be followed, and no other steps are quicker" (

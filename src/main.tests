@@ -4,6 +4,8 @@ import tasks
 import server/access_test { Customer }
 import server/request_search
 import server/scenarios { Reply, TestClient, anonymous, as_user, kill, start }
+import ./parts { Name, Part }
+import ./samples { shortest_times, SmallMinutes }
 
 with scenarios
 
@@ -544,6 +546,288 @@ test "runs go in the order that a plain model gives, on the car that was asked f
     }
 
     expect crew.operator.get("/queue").int_at("waiting.size") == 0
+  })
+}
+
+// ## A model of every action
+
+// Parts are numbered in the order of their names, and a set of them has a bit for each.
+type PartNumber = Int where 0 <= it <= 5
+type PartSet = Int where 0 <= it < 64
+type Slot = floor | nose | lip | wing
+type SmallLimit = Int where 0 <= it <= 2
+data Times { fit: SmallMinutes, remove: SmallMinutes }
+
+// A u8 picks one of the runs so far, and a none picks the one in the tunnel.
+type Action =
+  | correct(PartNumber, Slot, Slot?, Times)
+  | request(PartSet, u8?)
+  | next
+  | step(PartNumber, Bool)
+  | follow_steps
+  | release(u8?)
+  | hand_back(u8?)
+  | record(u8?, i8)
+  | cancel(u8?)
+  | finish_run(i8)
+  | restart(SmallLimit)
+
+type Actions = List<Action> where it.size <= 40
+type Backlog = List<(PartSet, u8?)> where it.size <= 8
+type Stage = queued | changeover | released | measured | canceled
+
+data ModelRun {
+  id: Text,
+  parts: Int,
+  limit: Int,
+  other: Int?,
+  stage: Stage = :queued,
+  has_started: Bool = false,
+  drag: Int? = none,
+}
+
+// Each method makes one call, and expects the answer that SPEC.md and NOTES.md give.
+data Model { catalog: List<Part>, car: Int = 0, runs: List<ModelRun> = [], limit: Int }
+
+fn Model.current(self) -> Int? {
+  @runs.find_where(run => run.stage is :changeover | :released)
+}
+
+fn Model.pick(self, choice: u8?) -> Int? {
+  if choice is some(n) and not @runs.is_empty() { Int(n) % @runs.size } else { @current() }
+}
+
+fn Model.names(self, set: Int) -> List<Text> {
+  samples.pick(@catalog, set).map(part => Text(part.name))
+}
+
+fn Model.times_passed(self, at: Int) -> Int { @runs[at + 1..].count(run => run.has_started) }
+
+fn Model.waiting(self) -> List<Int> {
+  List.filled_by(@runs.size, at => at).filter(at => @runs[at].stage is :queued)
+}
+
+fn expect_outcome(reply: Reply, is_accepted: Bool, status: Int = 200) {
+  expect reply.status() == if is_accepted { status } else { 409 }
+}
+
+fn Model.correct(edit self, crew: Crew, at: Int, slot: Name, covers: List<Name>, times: Times) {
+  var catalog = copy @catalog
+  catalog[at].design = parts.Design {
+    slot,
+    covers,
+    fit_minutes: times.fit,
+    remove_minutes: times.remove,
+  }
+
+  reply = crew.engineer.put("/parts/{catalog[at].name}", json.encode(catalog[at].design))
+  if not covers.all(covered => @catalog.any(part => part.design.slot == covered)) {
+    expect refusal(reply) == "400 unknown_slot"
+    return
+  }
+
+  cars = shortest_times(catalog, 0)
+  fits =
+    cars.has(@car) and @runs.all(run => run.stage is :measured | :canceled or cars.has(run.parts))
+  expect_outcome(reply, fits)
+  if fits { @catalog = catalog }
+}
+
+fn Model.request(edit self, crew: Crew, set: Int, choice: u8?) {
+  other = @pick(choice)
+  body = if other is some(at) {
+    new_comparison(@names(set), @runs[at].id)
+  } else {
+    new_run(@names(set))
+  }
+
+  reply = crew.engineer.post("/runs", body)
+  is_fair = shortest_times(@catalog, 0).has(set)
+    and not (other is some(at) and @runs[at].stage is :canceled)
+  expect_outcome(reply, is_fair, 201)
+  if is_fair {
+    @runs.push(ModelRun { id: reply.text_at("id"), parts: set, limit: @limit, other })
+  }
+}
+
+fn Model.next(edit self, crew: Crew) {
+  waiting = @waiting()
+  minutes = shortest_times(@catalog, @car)
+  allowed = waiting.filter(at => {
+    waiting.all(ahead => ahead >= at or @times_passed(ahead) < @runs[ahead].limit)
+  })
+
+  chosen = if @current() is none {
+    allowed.min_by(at => (minutes[@runs[at].parts], at))
+  } else {
+    none
+  }
+
+  expect_outcome(crew.next(), chosen is not none)
+  if chosen is some(at) {
+    @runs[at].stage = :changeover
+    @runs[at].has_started = true
+  }
+}
+
+fn Model.step(edit self, crew: Crew, at: Int, is_fit: Bool) {
+  car = samples.toggle(@catalog, @car, at) else @car
+  is_possible =
+    (if is_fit { car > @car } else { car < @car }) and not @runs.any(run => run.stage is :released)
+  expect_outcome(crew.step(if is_fit { "fit" } else { "remove" }, @catalog[at].name), is_possible)
+  if is_possible { @car = car }
+}
+
+fn Model.follow_steps(edit self, crew: Crew) {
+  wanted = @runs[@current() else return].parts
+  tunnel = crew.mechanic.get("/tunnel")
+  var minutes = 0
+  for n in 0..tunnel.int_at("steps.size") {
+    at = @catalog.find_where(part => part.name == tunnel.text_at("steps.{n}.part"))
+      else panic("an unknown part")
+    is_fit = tunnel.text_at("steps.{n}.action") == "fit"
+    car = @car
+    @step(crew, at, is_fit)
+    expect @car != car
+    minutes += if is_fit {
+      @catalog[at].design.fit_minutes
+    } else {
+      @catalog[at].design.remove_minutes
+    }
+  }
+
+  expect @car == wanted and minutes == tunnel.int_at("minutes")
+}
+
+fn Model.release(edit self, crew: Crew, choice: u8?) {
+  at = @pick(choice) else return
+  is_ready = @current() == at and @runs[at].parts == @car
+  expect_outcome(crew.release(@runs[at].id), is_ready)
+  if is_ready { @runs[at].stage = :released }
+}
+
+fn Model.hand_back(edit self, crew: Crew, choice: u8?) {
+  edit run = @runs[@pick(choice) else return]
+  expect_outcome(crew.operator.delete("/runs/{run.id}/release"), run.stage is :released)
+  if run.stage is :released { run.stage = :changeover }
+}
+
+fn Model.record(edit self, crew: Crew, choice: u8?, drag: Int) {
+  edit run = @runs[@pick(choice) else return]
+  expect_outcome(
+    crew.record(run.id, json.object().put("drag_n", drag).finish()),
+    run.stage is :released,
+  )
+  if run.stage is :released {
+    run.stage = :measured
+    run.drag = drag
+  }
+}
+
+fn Model.cancel(edit self, crew: Crew, choice: u8?) {
+  edit run = @runs[@pick(choice) else return]
+  is_open = run.stage is not (:measured | :canceled)
+  expect_outcome(cancel(crew.operator, run.id), is_open)
+  if is_open { run.stage = :canceled }
+}
+
+fn Model.act(edit self, crew: Crew, action: Action) {
+  match action {
+    :correct(at, slot, covered, times) => {
+      covers: List<Name> = if covered is some(other) and other != slot { [other.name] } else { [] }
+      @correct(crew, at, slot.name, covers, times)
+    }
+    :request(set, other) => @request(crew, set, other)
+    :next => @next(crew)
+    :step(at, is_fit) => @step(crew, at, is_fit)
+    :follow_steps => @follow_steps(crew)
+    :release(run) => @release(crew, run)
+    :hand_back(run) => @hand_back(crew, run)
+    :record(run, drag) => @record(crew, run, drag)
+    :cancel(run) => @cancel(crew, run)
+    :finish_run(drag) => {
+      for each in [Action.next, :follow_steps, :release(none), :record(none, drag)] {
+        @act(crew, each)
+      }
+    }
+    :restart(limit) => {
+      kill()
+      start(["PASS_LIMIT={limit}"])
+      @limit = limit
+    }
+  }
+
+  @expect_views(crew.engineer)
+}
+
+fn Model.expect_views(self, client: TestClient) {
+  tunnel = client.get("/tunnel")
+  expect tunnel.json_at("car") == json.encode(@names(@car))
+  if @current() is some(at) {
+    expect tunnel.text_at("run.id") == @runs[at].id
+    expect tunnel.int_at("minutes") == shortest_times(@catalog, @car)[@runs[at].parts]
+  } else {
+    expect tunnel.json_at("run") == "null"
+  }
+
+  queue = client.get("/queue")
+  expect queue.int_at("waiting.size") == @waiting().size
+  for position, at in @waiting() {
+    expect queue.text_at("waiting.{position}.run") == @runs[at].id
+    expect queue.int_at("waiting.{position}.pass_limit") == @runs[at].limit
+    expect queue.int_at("waiting.{position}.times_passed") == @times_passed(at)
+  }
+
+  listed = client.get("/runs")
+  expect listed.int_at("runs.size") == @runs.size
+  for position, run in @runs.reversed() {
+    shown = json.parse(listed.json_at("runs.{position}"))
+    expect shown.at("status").text() == run.stage.name
+    expect shown.at("readings").at("drag_n").opt_float() == run.drag.map(drag => F64(drag))
+    difference = if run.drag is some(own)
+        and run.other is some(at)
+        and @runs[at].drag is some(base) {
+      some(F64(own - base))
+    } else {
+      none
+    }
+
+    expect shown.at("comparison").at("difference").at("drag_n").opt_float() == difference
+  }
+}
+
+test "every action has the outcome that a plain model gives" (
+  times: [Times; 6],
+  limit: SmallLimit,
+  backlog: Backlog,
+  actions: Actions,
+) {
+  set_time_limit(5m)
+  scenarios.run(main, settings: admin_settings + ["PASS_LIMIT={limit}"], () => {
+    crew = set_up()
+    catalog = [
+      samples.bumper,
+      samples.floor_a,
+      samples.floor_b,
+      samples.splitter,
+      samples.part("wing-a", "wing"),
+      samples.part("wing-b", "wing"),
+    ]
+
+    // Fitting and removing take different times, so a changeover isn't as long as its reverse.
+    var model = Model { catalog, limit }
+    for at, part in catalog {
+      model.correct(crew, at, part.design.slot, part.design.covers, times[at])
+    }
+
+    for (set, other) in backlog { model.request(crew, set, other) }
+
+    for action in actions { model.act(crew, action) }
+
+    // Every request that's still open can be run.
+    for at in 0..model.runs.size { model.act(crew, :finish_run(i8(at))) }
+
+    expect model.runs.all(run => run.stage is :measured | :canceled)
   })
 }
 

@@ -1,4 +1,4 @@
-// Parts for the tests of several modules.
+// Parts, and a slow model of a car, for the tests of several modules.
 import ./parts { Design, Minutes, Name, Part }
 
 pub fn part(name: Name, slot: Name, covers: List<Name> = [], minutes: Minutes = 1) -> Part {
@@ -42,4 +42,31 @@ pub fn pick(parts: [Part], subset: Int) -> List<Part> {
   }
 
   chosen
+}
+
+// A model's car is a set of bits, one for each of `parts`. This returns the car after one part is
+// taken off or put on, or none if that can't be done.
+pub fn toggle(parts: [Part], car: Int, at: Int) -> Int? {
+  slot = parts[at].design.slot
+  others = pick(parts, car & ~(1 << at))
+  if others.any(other => other.design.slot == slot or other.design.covers.has(slot)) { return none }
+  car ^ (1 << at)
+}
+
+// Tries every sequence of steps, and returns the fewest minutes to each car that can be reached.
+pub fn shortest_times(parts: [Part], start: Int) -> Map<Int, Int> {
+  var best = Map.of_pairs([(start, 0)]), pending = Deque<Int>()
+  pending.push_back(start)
+  while pending.pop_front() is some(car) {
+    for at, part in parts {
+      next = toggle(parts, car, at) else continue
+      minutes = best[car]
+        + if next > car { part.design.fit_minutes } else { part.design.remove_minutes }
+      if best.get(next) is some(known) and known <= minutes { continue }
+      best[next] = minutes
+      pending.push_back(next)
+    }
+  }
+
+  best
 }
