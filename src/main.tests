@@ -162,6 +162,41 @@ test "an admin changes someone's roles, and removes them" {
   })
 }
 
+test "a change of roles counts at once, in a session that's already open" {
+  with_crew(crew => {
+    id = crew.admin.post("/crew", new_person("ann", ["engineer"])).text_at("id")
+    ann = log_in("ann")
+    run = ann.post("/runs", new_run([])).text_at("id")
+    expect refusal(ann.post("/tunnel/next", "")) == "403 wrong_role"
+
+    expect crew.admin.put("/crew/{id}/roles", `{"roles":["operator"]}`).status() == 200
+    expect refusal(ann.post("/runs", new_run([]))) == "403 wrong_role"
+    expect ann.post("/tunnel/next", "").text_at("run.id") == run
+
+    expect crew.admin.put("/crew/{id}/roles", `{"roles":["mechanic","operator"]}`).status() == 200
+    expect ann.post("/runs/{run}/release", "").status() == 200
+    expect ann.delete("/runs/{run}/release").status() == 200
+
+    expect crew.admin.put("/crew/{id}/roles", `{"roles":[]}`).status() == 200
+    expect refusal(cancel(ann, run)) == "403 wrong_role"
+  })
+}
+
+test "a removed engineer's runs stay, and don't pass to a new account with their name" {
+  with_crew(crew => {
+    id = crew.admin.post("/crew", new_person("ed", ["engineer"])).text_at("id")
+    run = log_in("ed").post("/runs", new_run([])).text_at("id")
+    expect crew.admin.delete("/crew/{id}").status() == 204
+    shown = crew.mechanic.get("/runs/{run}")
+    expect shown.text_at("engineer") == "ed" and shown.text_at("status") == "queued"
+
+    ed = hire(crew.admin, "ed", "engineer")
+    expect ed.get("/runs?mine=true").int_at("runs.size") == 0
+    expect refusal(cancel(ed, run)) == "403 wrong_role"
+    expect cancel(crew.operator, run).status() == 200
+  })
+}
+
 test "people change their own password, and log out" {
   with_server(() => {
     change = `{"old_password":"admin password","new_password":"a better password"}`
@@ -466,6 +501,20 @@ test "only an operator cancels a released run" {
   })
 }
 
+test "when readings race with a cancellation, the run ends in just one way" {
+  with_crew(crew => {
+    _ = crew.request([])
+    run = crew.prepare_next()
+    statuses = simulate(only: [], () => tasks.map_index(2, i => {
+      (if i == 0 { crew.record(run) } else { cancel(crew.operator, run) }).status()
+    }))
+
+    expect statuses.sorted() == [200, 409]
+    expect crew.engineer.get("/runs/{run}").text_at("status")
+      == if statuses[0] == 200 { "measured" } else { "canceled" }
+  })
+}
+
 // ## Correcting a part
 
 test "a correction changes the steps of the changeover in progress" {
@@ -494,6 +543,23 @@ test "a correction can't make the car or an open request impossible" {
 
     _ = cancel(crew.engineer, run)
     expect crew.engineer.put("/parts/wing-a", design("floor", 5)).status() == 200
+  })
+}
+
+test "when a correction races with a step or a request that it would spoil, only one succeeds" {
+  with_crew(crew => {
+    crew.fit_all(["floor-a"])
+    is_step = each(true, false)
+    replies = simulate(only: [], () => tasks.map_index(2, i => {
+      if i == 0 {
+        return crew.engineer.put("/parts/wing-a", design("floor", 5)).status()
+      }
+
+      if is_step { return crew.step("fit", "wing-a").status() }
+      crew.engineer.post("/runs", new_run(["floor-b", "wing-a"])).status()
+    }))
+
+    expect replies == [200, 409] or replies == [409, if is_step { 200 } else { 201 }]
   })
 }
 

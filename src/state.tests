@@ -165,6 +165,14 @@ test "a run that starts is counted against each request ahead of it" {
     == "a run that starts is counted against each request ahead of it"
 }
 
+test "a run that has ended doesn't start again" {
+  var before = with_car()
+  add_run(edit before, "first", [])
+  cancel(edit before, "first")
+  expect broken_rule(before, "max", state => state.tunnel.start("first", []))
+    == "a run that starts is counted against each request ahead of it"
+}
+
 const keeps_place = "a request is queued once, and keeps its place, limit and count"
 
 // "second" has passed "first" over, and is in the tunnel. "first" and "third" are waiting.
