@@ -40,15 +40,18 @@ fn describe_part(caller: SignedIn<Text>, request: Request, name: Str, design: De
     access.permit(state, tx, :describe_part)
     _ = error.check_field("name", Name.of(name), "must be 1 to 64 of a-z, 0-9, - and _")
     check_covered_slots(state, design)
+    check_room(state, name)
     is_new = not state.catalog.has(name)
-    if is_new and state.catalog.size() >= max_parts {
-      fail conflict("catalog_full", "The catalog is full.")
-    }
-
     state.catalog.put(name, design)
     if not is_new { check_still_buildable(state, name) }
     http.json_of(if is_new { 201 } else { 200 }, PartView { name, design: format.Flat(design) })
   })
+}
+
+fn check_room(state: State, name: Str) {
+  if not state.catalog.has(name) and state.catalog.size() >= max_parts {
+    fail conflict("catalog_full", "The catalog is full.")
+  }
 }
 
 // A misspelled slot would leave the real one looking uncovered, so each has to be in use already.

@@ -563,6 +563,39 @@ test "when a correction races with a step or a request that it would spoil, only
   })
 }
 
+// ## Limits
+
+// test/run.stet shows that each of these is accepted at its limit.
+test "a value just past its limit is refused" {
+  with_crew(crew => {
+    for speed in ["1000.1", "-0.1", "140.05"] {
+      expect crew.engineer.post("/runs", "\{\"parts\":[],\"wind_kph\":{speed}}").text_at("field")
+        == "wind_kph"
+    }
+
+    long_note =
+      json.object().put("parts", ["wing-a"]).put("wind_kph", 0).put("note", "n".repeat(2_001))
+    expect crew.engineer.post("/runs", long_note.finish()).text_at("field") == "note"
+    expect crew.engineer.post("/runs", new_run(List.filled(201, "wing-a"))).text_at("field")
+      == "parts"
+
+    expect crew.engineer.put("/parts/{"x".repeat(65)}", design("sill", 1)).text_at("field")
+      == "name"
+    expect crew.engineer.put("/parts/skirt", design("sill", 10_001)).text_at("field")
+      == "fit_minutes"
+    expect crew.engineer.put("/parts/skirt", design("sill", 1, List.filled(21, "floor")))
+        .text_at("field")
+      == "covers"
+
+    _ = crew.request([])
+    run = crew.prepare_next()
+    channels = Map.of_pairs(List.filled_by(501, n => ("channel-{n}", n)))
+    for bad in [json.encode(channels), `{"cd":1000000000.000001}`, `{"cd":-1000000000.000001}`] {
+      expect crew.record(run, bad).status() == 400
+    }
+  })
+}
+
 // ## A model of a day's work
 
 type Variant = a | b
