@@ -60,10 +60,6 @@ pub spec fn State.are_named(self, parts: [Part], names: [Name]) -> Bool {
 pub proof fn State.names_stand_for_parts(self, names: [Name], parts: [Part]) {
   require @are_named(parts, names)
   claim @can_build(names) == can_be_built(parts)
-
-  prove every part: Part {
-    parts.has(part) == (names.has(part.name) and @is_in_catalog(part))
-  }
 }
 
 // A part that goes on last is in no ring, since nothing covers it.

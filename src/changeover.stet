@@ -19,7 +19,7 @@ pub fn Changeover.steps(self) -> List<Step> {
 }
 
 pub fn Changeover.minutes(self) -> Int {
-  claim result == total_minutes(@listed()) by { @add_up(@listed()) }
+  claim result == total_minutes(@listed())
 
   @remove.sum(part => Int(part.design.remove_minutes))
     + @fit.sum(part => Int(part.design.fit_minutes))

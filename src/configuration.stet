@@ -47,8 +47,6 @@ pub fn Configuration.new(parts: [Part]) -> Configuration {
   layers = layers_of(parts)
   ordered = parts.sorted_by(part => layers.get(part.design.slot) else panic("each has a layer"))
   proof order_has_no_ring(ordered)
-  proof permutation_distinct(ordered, parts, part => part.design.slot)
-  prove if can_be_built(parts) { can_fit_in_order(ordered) }
   if first_blocked(ordered) is some(part) { fail Unbuildable { part: part.name } }
   Configuration { parts: ordered }
 }

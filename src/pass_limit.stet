@@ -84,8 +84,6 @@ pub proof fn nobody_is_passed_too_often(history: [State], at: Int) {
   claim times_overtaken(history, places[..at]) <= places[at].pass_limit
 
   count_covers_history(history, at)
-  last = history[history.size - 1].queue.places
-  prove has_run(last, places[at].run)
 }
 
 proof fn count_covers_history(history: [State], at: Int) {

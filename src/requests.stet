@@ -68,7 +68,6 @@ fn check_buildable(state: State, names: [Name]) {
     wanted.push(Part { name, design })
   }
 
-  proof state.names_stand_for_parts(names, wanted)
   _ = Configuration(wanted) catch e { fail refusals.unbuildable(e) }
 }
 

@@ -35,16 +35,6 @@ proof fn Changeover.follow(self, steps: [Step], car: [Part], count: Int) {
   if count > 0 { @follow(steps, car, count - 1) }
 }
 
-proof fn Changeover.add_up(self, steps: [Step]) {
-  require @has_steps(steps)
-  claim total_minutes(steps)
-    == @remove.sum(part => Int(part.design.remove_minutes))
-      + @fit.sum(part => Int(part.design.fit_minutes))
-
-  prove total_minutes(steps[..@remove.size]) == @remove.sum(part => Int(part.design.remove_minutes))
-  prove total_minutes(steps[@remove.size..]) == @fit.sum(part => Int(part.design.fit_minutes))
-}
-
 // ## Every way to the wanted parts has all of the plan's steps
 
 spec fn takes(steps: [Step], action: Action, part: Part) -> Bool {
@@ -76,16 +66,6 @@ spec fn has_forced_steps(steps: [Step], car: [Part], wanted: [Part]) -> Bool {
 proof fn forced_steps(steps: [Step], car: [Part], wanted: [Part]) {
   require leads_to(steps, car, wanted)
   claim has_forced_steps(steps, car, wanted)
-
-  prove every part in car { wanted.has(part) or takes(steps, :remove, part) } by {
-    moves_need_steps(part, car, steps)
-  }
-
-  prove every part in wanted {
-    takes(steps, :fit, part) or (car.has(part) and not takes(steps, :remove, part))
-  } by {
-    moves_need_steps(part, car, steps)
-  }
 
   prove every outer in car {
     every at, step in steps {

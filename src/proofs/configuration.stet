@@ -25,7 +25,6 @@ proof fn covered_is_deeper(outer: Part, inner: Part, parts: [Part]) {
 
   left = parts.filter(each => is_covered(each, parts))
   prove if has_no_ring(parts) { not is_ring(Group { parts }.parts) }
-  prove if has_no_ring(parts) { has_no_ring(left) }
   if left.size < parts.size { covered_is_deeper(outer, inner, left) }
 }
 
