@@ -18,6 +18,7 @@ pub spec fn can_be_built(parts: [Part]) -> Bool {
   parts.all_distinct(part => part.design.slot) and has_no_ring(parts)
 }
 
+// A claim about every Group covers lists of any size.
 pub spec data Group { parts: List<Part> }
 
 pub spec fn has_no_ring(parts: [Part]) -> Bool {
@@ -100,6 +101,9 @@ fn find_layer(
   proved require parts.has(part) and are_positions(positions, parts)
   claim layers.get(part.design.slot) == result
   claim every slot, known in old layers { layers.get(slot) == known }
+
+  // The parts that are still being worked out are above this one. It leaves those alone, and
+  // finishes each that it begins.
   spec level = depth(part, parts)
   claim if can_be_built(parts) {
     every other in parts {

@@ -95,7 +95,7 @@ fn confirm_step(caller: SignedIn<Text>, request: Request, step: Step) -> Respons
 }
 
 fn remove(edit state: State, part: Name, slot: Name) {
-  proved require not state.tunnel.is_released()
+  proved require not state.tunnel.is_released() and state.catalog.row(part)?.slot == slot
 
   // Any part that's fitted and uncovered can come off, and no other part moves.
   claim succeeds
