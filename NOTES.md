@@ -14,10 +14,12 @@ SPEC.md is a short brief. These are the answers that the service gives until the
 1. A run is released only when the confirmed parts match its request exactly, and the car can't change while it's released.
 2. No step removes a part while another still covers it, or fits a part under another or into a slot that's taken.
 3. Following the steps that I'm given leaves the car exactly as the request asks.
-4. My request is passed over no more than the set number of times, and is never lost.
+4. My request is passed over no more than the set number of times, and is never lost. It keeps its place in the queue, its limit and its count until it starts or is canceled.
 5. Readings belong to the run that was released, and nothing changes my request or its readings afterward.
 6. The difference that I'm shown is my reading minus that of the run I named.
-7. Only a mechanic confirms steps and releases a run, and only an operator records readings.
+7. Only a mechanic confirms steps and releases a run, and only an operator records readings or takes a release back.
+8. The car, and each request that's waiting or under way, can always be built: no two parts share a slot, and none cover each other in a ring.
+9. Nobody requests a run in my name, and only I or an operator can cancel mine.
 
 ## Other rules
 - The next run is the one with the shortest changeover from the car as it is. Later changeovers and wind speeds aren't considered.

@@ -86,7 +86,8 @@ has an `error` code and a `message`. Send an `idempotency-key` header to make a 
 
 ## What's proved, and what's tested
 
-Proved for every route, assuming that the server library and its store work as documented:
+Proved for every route, and checked again as each change is saved. The proofs assume that the server
+library and its store work as documented, and that only this service has written the data.
 - A run is released only when the confirmed parts are exactly the requested ones, and the car doesn't
   change while it's released.
 - No step is accepted that removes a covered part, or fits one under another or into a taken slot,
@@ -94,8 +95,8 @@ Proved for every route, assuming that the server library and its store work as d
 - The parts on the car, and those of each open request, are in the catalog and fit together, even
   after a correction: no two share a slot, and none cover each other in a ring.
 - A request joins the back of the queue when it's made, and never again. It keeps its place and its
-  limit, and its count goes up by one just when a later run starts. However long it waits, no more
-  later runs start than its limit. That the limit is `PASS_LIMIT`'s value is only tested.
+  limit, and its count goes up by one just when a later run starts. So however long it waits, no
+  more later runs start than its limit allows.
 - A request stays in the queue or the tunnel until it's measured or canceled, and no longer.
 - Only a mechanic changes the car or releases a run. Readings are saved only by an operator, and only
   for the released run. Only an admin gives out roles.
@@ -103,13 +104,14 @@ Proved for every route, assuming that the server library and its store work as d
   that the table above names. Nobody requests a run for someone else.
 - A request and its readings never change once they're saved, and its comparison run exists.
 
-Proved of single functions. That the routes feed them the right values and send their answers is
-only tested:
+Proved of single functions, for the calls that don't panic. That the routes feed them the right
+values and send their answers is only tested.
 - A set of parts is refused just when two share a slot, or some cover each other in a ring.
 - Each step of a plan is possible when its turn comes, the plan ends with exactly the wanted parts,
   and a wanted part comes off only if it's in the way of another step.
 - A plan's minutes are the sum of its steps' minutes, and no other steps get there sooner.
-- Any possible step is accepted, up to the car's quota, and moves just that part.
+- While the mechanics have the car, any possible step is accepted, up to the car's quota, and moves
+  just that part. A run whose parts match can be released.
 - Of the requests that can go without passing anyone over too often, the one with the fewest minutes
   is chosen, or the oldest if they tie. Each choice takes one off the most runs that anyone else can
   still have to wait for.
@@ -117,8 +119,12 @@ only tested:
   difference is its reading minus that run's, for just the channels that both have.
 
 Only tested:
-- That the routes accept what's fair, feed those functions the right values and send their answers.
-  Generated days of work, with corrections, cancellations and restarts, are compared with a slow model.
-- Who may read and manage accounts, callers who act at the same time, and crashes, power cuts and retries.
-- The largest sizes. With 500 requests of 200 parts waiting, choosing the next run takes about 2 s,
-  and other writes wait for it.
+- That the routes accept what's fair, save what was sent, give a new request the limit in
+  `PASS_LIMIT`, and time each waiting request from the car as it is. Generated days of work, with
+  corrections, cancellations and restarts, are compared with a model that tries every sequence of steps.
+- That no request causes a panic.
+- Signing in, and who may read and manage accounts.
+- Callers who act at the same time, and crashes, power cuts and retries.
+- The quotas, and the largest sizes. With 500 requests of 200 parts waiting, choosing the next run
+  takes 0.4 to 2 s, depending on the machine. Correcting a part that they all name takes about as
+  long. Other writes wait for both.
