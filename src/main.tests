@@ -546,6 +546,30 @@ test "a correction can't make the car or an open request impossible" {
   })
 }
 
+test "respelling a slot doesn't leave its part looking uncovered" {
+  with_crew(crew => {
+    crew.fit_all(["floor-a", "bumper", "splitter"])
+    respelled = design("front", 10, ["floor"])
+    moved = crew.engineer.put("/parts/bumper", respelled)
+    expect refusal(crew.step("remove", "bumper")) == "409 covered"
+    expect refusal(moved) == "409 breaks_cover" and moved.contains("splitter")
+
+    // It can be done along with the splitter's description.
+    expect crew.engineer.put("/parts/splitter", design("lip", 3)).status() == 200
+    expect crew.engineer.put("/parts/bumper", respelled).status() == 200
+    expect crew.engineer.put("/parts/splitter", design("lip", 3, ["front"])).status() == 200
+    expect refusal(crew.step("remove", "bumper")) == "409 covered"
+  })
+}
+
+test "a part can't cover the slot that it leaves, unless another part goes there" {
+  with_crew(Crew { engineer, .. } => {
+    expect engineer.put("/parts/wing-a", design("tail", 5, ["wing"])).status() == 200
+    expect refusal(engineer.put("/parts/splitter", design("chin", 3, ["lip"])))
+      == "400 unknown_slot"
+  })
+}
+
 test "when a correction races with a step or a request that it would spoil, only one succeeds" {
   with_crew(crew => {
     crew.fit_all(["floor-a"])
