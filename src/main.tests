@@ -744,7 +744,8 @@ fn Model.correct(edit self, crew: Crew, at: Int, slot: Name, covers: List<Name>,
   }
 
   reply = crew.engineer.put("/parts/{catalog[at].name}", json.encode(catalog[at].design))
-  if not covers.all(covered => @catalog.any(part => part.design.slot == covered)) {
+  slots = catalog.map(part => part.design.slot)
+  if not covers.all(covered => slots.has(covered)) {
     expect refusal(reply) == "400 unknown_slot"
     return
   }
@@ -752,8 +753,9 @@ fn Model.correct(edit self, crew: Crew, at: Int, slot: Name, covers: List<Name>,
   cars = shortest_times(catalog, 0)
   fits =
     cars.has(@car) and @runs.all(run => run.stage is :measured | :canceled or cars.has(run.parts))
-  expect_outcome(reply, fits)
-  if fits { @catalog = catalog }
+  is_fair = fits and catalog.all(part => part.design.covers.all(covered => slots.has(covered)))
+  expect_outcome(reply, is_fair)
+  if is_fair { @catalog = catalog }
 }
 
 fn Model.request(edit self, crew: Crew, set: Int, choice: u8?) {

@@ -1,5 +1,5 @@
 // The stored data, and the rules that every change to it has to follow.
-part buildable, pass_limit
+part buildable, known_slots, pass_limit
 
 import json { Json }
 import server/http
@@ -203,6 +203,19 @@ pub State is saved_state.Stored {
       proved require if was_valid { car_fits }
       proved require if was_valid { requests_fit }
       proved require if was_valid { after.all_can_be_built() }
+    }
+
+    // ## Covers
+
+    slots_known = catalog.all_changes(before.catalog, (_, was, now) => {
+      (if now is some(design) { design.covers.all(slot => after.has_slot(slot)) } else { true })
+        and (if was is some(design) { after.stray_cover(design.slot) is none } else { true })
+    })
+
+    kept_slots_known = tx.keeps_rule("a covered slot has a part that goes in it", slots_known)
+    proved require kept_slots_known
+    if not tx.skips_proof {
+      proved require if before.covers_known_slots() { after.covers_known_slots() }
     }
 
     // ## Releases

@@ -97,6 +97,26 @@ test "a part isn't fitted by its old description in the change that corrects it"
   expect broken == car_fits
 }
 
+test "a covered slot has a part that goes in it" {
+  rule = "a covered slot has a part that goes in it"
+  var before = with_car()
+  expect broken_rule(before, "max", state => describe(edit state, "skirt", "sill", ["flor"]))
+    == rule
+  expect broken_rule(before, "max", state => describe(edit state, "wing", "tail", ["wing"])) == rule
+  expect broken_rule(before, "max", state => describe(edit state, "floor-b", "tray")) is none
+
+  describe(edit before, "floor-b", "tray")
+  expect broken_rule(before, "max", state => describe(edit state, "floor-a", "tray")) == rule
+}
+
+test "a cover that was saved with an unknown slot can be mended, and holds up no other part" {
+  var before = with_car()
+  describe(edit before, "bumper", "nose", ["flor"])
+  expect broken_rule(before, "max", state => describe(edit state, "wing", "tail")) is none
+  expect broken_rule(before, "max", state => describe(edit state, "bumper", "nose", ["floor"]))
+    is none
+}
+
 fn add_run(edit state: State, id: Str, parts: List<Name>, compare_to: Text? = none) {
   run = Run {
     engineer_id: "eve",
