@@ -7,7 +7,7 @@ SPEC.md is a short brief. These are the answers that the service gives until the
 - **What does a part cover?** Slots, which are places on the car, and so whichever part is in them. A bumper that covers the floor also covers a floor panel that's designed next year.
 - **What are "the confirmed parts"?** The service's record of the car, which changes only when a mechanic confirms a step. A mechanic may confirm any step that's physically possible, even one that wasn't in the plan.
 - **Are readings private?** No. Everyone with an account sees every run, so an engineer can compare with a colleague's baseline.
-- **Can a wrong part description be corrected?** Yes, at any time, unless the car or an open request would then be impossible to build.
+- **Can a wrong part description be corrected?** Yes, at any time, unless the car or an open request would then be impossible to build, or a covered slot would be left with no part.
 - **What if someone forgets their password?** The service sends no mail, so the admin removes the account and adds it again. Their earlier runs then no longer count as their own.
 
 ## Rules that must always hold
@@ -20,13 +20,14 @@ SPEC.md is a short brief. These are the answers that the service gives until the
 7. Only a mechanic confirms steps and releases a run, and only an operator records readings or takes a release back.
 8. The car, and each request that's waiting or under way, can always be built: no two parts share a slot, and none cover each other in a ring.
 9. Nobody requests a run in my name, and only I or an operator can cancel mine.
+10. Each slot that a part covers has some part in the catalog that goes in it, so misspelling or renaming a slot can't leave a cover over nothing.
 
 ## Other rules
 - The next run is the one with the shortest changeover from the car as it is. Later changeovers and wind speeds aren't considered.
 - A request is passed over when a later one starts its changeover. That still counts if the later one is then canceled.
 - A request lists the whole car, so a fitted part that it leaves out comes off.
 - A request is refused if two of its parts share a slot, or some cover each other in a ring.
-- A part can only cover a slot that some part in the catalog already goes in, which catches a misspelling.
+- To rename a covered slot, take it out of each part's `covers` before moving its last part, and then put the new name in.
 - Parts are never removed from the catalog. A correction applies at once, even to a changeover in progress.
 - A new service's car has no parts. Mechanics may confirm steps while no run is under way, which is how they record what's on it.
 - Canceling a run leaves the car as it is. An engineer can't edit a request, and a new one goes to the back of the queue.

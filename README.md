@@ -94,6 +94,7 @@ library and its store work as documented, and that only this service has written
   going by the catalog at that moment.
 - The parts on the car, and those of each open request, are in the catalog and fit together, even
   after a correction: no two share a slot, and none cover each other in a ring.
+- No change leaves a part covering a slot that no part in the catalog goes in.
 - A request joins the back of the queue when it's made, and never again. It keeps its place and its
   limit, and its count goes up by one just when a later run starts. So however long it waits, no
   more later runs start than its limit allows.

@@ -39,12 +39,17 @@ fn describe_part(caller: SignedIn<Text>, request: Request, name: Str, design: De
   database.write(request, caller, (state, tx) => {
     access.permit(state, tx, :describe_part)
     _ = error.check_field("name", Name.of(name), "must be 1 to 64 of a-z, 0-9, - and _")
-    check_covered_slots(state, design)
     check_room(state, name)
-    is_new = not state.catalog.has(name)
+    old_slot = state.catalog.get(name)?.slot
     state.catalog.put(name, design)
-    if not is_new { check_still_buildable(state, name) }
-    http.json_of(if is_new { 201 } else { 200 }, PartView { name, design: format.Flat(design) })
+    check_covered_slots(state, design)
+    if old_slot is some(slot) {
+      check_still_buildable(state, name)
+      check_no_stray_cover(state, slot)
+    }
+
+    status: u16 = if old_slot is none { 201 } else { 200 }
+    http.json_of(status, PartView { name, design: format.Flat(design) })
   })
 }
 
@@ -57,10 +62,21 @@ fn check_room(state: State, name: Str) {
 // A misspelled slot would leave the real one looking uncovered, so each has to be in use already.
 fn check_covered_slots(state: State, design: Design) {
   for at, slot in design.covers {
-    if state.catalog.count_by(it => it.slot, slot) == 0 {
+    if not state.has_slot(slot) {
       refusal = error.bad_request("No part goes in that slot.", code: "unknown_slot")
       fail error.with_field(refusal, "covers[{at}]")
     }
+  }
+}
+
+// A slot that has lost its last part may have been renamed, and its covers wouldn't follow.
+fn check_no_stray_cover(state: State, old_slot: Name) {
+  if state.stray_cover(old_slot) is some(outer) {
+    fail conflict(
+      "breaks_cover",
+      `{part} would cover a slot that no part goes in, so correct it first.`,
+      [("part", outer)],
+    )
   }
 }
 
