@@ -308,6 +308,14 @@ test "a request that can't be built is refused" {
   })
 }
 
+test "when two parts share a slot, the refusal names one of them" {
+  with_crew(Crew { engineer, .. } => {
+    expect engineer.put("/parts/cone", design("nose", 1)).status() == 201
+    refused = engineer.post("/runs", new_run(["splitter", "bumper", "floor-a", "cone"]))
+    expect refused.text_at("message").starts_with("cone can't go on")
+  })
+}
+
 // ## Changeovers
 
 test "the run with the shortest changeover goes next, and one goes at a time" {
