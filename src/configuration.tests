@@ -35,3 +35,27 @@ test "only parts that can't be on the car together are refused" (sketches: sampl
     expect is_accepted == can_be_stripped(chosen)
   }
 }
+
+// Whether `start` covers itself, by way of any of the other parts.
+fn is_in_ring(start: Part, parts: [Part]) -> Bool {
+  var under = Set.of(start.design.covers)
+  for _ in parts {
+    for each in parts {
+      if under.has(each.design.slot) { under.extend(each.design.covers) }
+    }
+  }
+
+  under.has(start.design.slot)
+}
+
+test "a refusal names a part that shares its slot, or is in a ring" (sketches: samples.Sketches) {
+  parts = samples.parts_from(sketches)
+  for subset in 0..(1 << parts.size) {
+    chosen = samples.pick(parts, subset)
+    _ = Configuration(chosen) catch e {
+      named = chosen.first_where(each => each.name == e.part) else panic("it names an unknown part")
+      expect chosen.count(each => each.design.slot == named.design.slot) > 1
+        or is_in_ring(named, chosen)
+    }
+  }
+}
