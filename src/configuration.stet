@@ -38,7 +38,7 @@ pub spec fn is_covered(part: Part, parts: [Part]) -> Bool {
   any outer in parts { covers(outer, part) }
 }
 
-// `part` shares its slot with another, or is in or over a ring of parts that cover each other.
+// `part` shares its slot with another, or is in a ring of parts that cover each other.
 pub data Unbuildable { part: Name }
 
 pub fn Configuration.new(parts: [Part]) -> Configuration {
@@ -48,8 +48,22 @@ pub fn Configuration.new(parts: [Part]) -> Configuration {
   layers = layers_of(parts)
   ordered = parts.sorted_by(part => layers.get(part.design.slot) else panic("each has a layer"))
   proof order_has_no_ring(ordered)
-  if first_blocked(ordered) is some(part) { fail Unbuildable { part: part.name } }
+  if first_blocked(ordered) is some(blocked) {
+    // A slot has just one layer, so two parts in it can put an innocent one out of order.
+    fail Unbuildable { part: (first_in_taken_slot(parts) else blocked).name }
+  }
+
   Configuration { parts: ordered }
+}
+
+fn first_in_taken_slot(parts: [Part]) -> Part? {
+  var taken = Set<Text>()
+  for part in parts {
+    if taken.has(part.design.slot) { return part }
+    taken.add(part.design.slot)
+  }
+
+  none
 }
 
 fn first_blocked(parts: [Part]) -> Part? {
