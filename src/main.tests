@@ -162,6 +162,24 @@ test "an admin changes someone's roles, and removes them" {
   })
 }
 
+fn restart_with_admin(name: Str) {
+  kill()
+  start(["ADMIN_NAME={name}", "ADMIN_PASSWORD={name} password"])
+}
+
+test "an admin who has left is removed by the one who replaces them" {
+  with_server(() => {
+    leaver = log_in("admin")
+    id = leaver.get("/crew").text_at("people.0.id")
+    restart_with_admin("ada")
+    expect log_in("ada").delete("/crew/{id}").status() == 204
+
+    restart_with_admin("admin")  // The old settings don't bring them back.
+    expect leaver.post("/crew", new_person("mole", ["mechanic"])).status() == 401
+    expect try_log_in("admin", "admin password").status() == 401
+  })
+}
+
 test "a change of roles counts at once, in a session that's already open" {
   with_crew(crew => {
     id = crew.admin.post("/crew", new_person("ann", ["engineer"])).text_at("id")
