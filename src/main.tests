@@ -180,6 +180,36 @@ test "an admin who has left is removed by the one who replaces them" {
   })
 }
 
+type AdminName = admin | ada | bob | cyd
+type Restarts = List<AdminName> where it.size <= 5
+
+test "whatever the restarts, the newest admin can remove everyone, and nobody can remove them" (
+  restarts: Restarts,
+) {
+  with_server(() => {
+    _ = hire(log_in("admin"), "eve", "engineer")
+    var admins: List<AdminName> = [:admin]
+    for admin in restarts {
+      restart_with_admin(admin.name)
+      admins.push_unique(admin)
+    }
+
+    // Accounts are listed in the order that they were made.
+    newest = log_in(admins[admins.size - 1].name)
+    people = newest.get("/crew")
+    expect people.int_at("people.size") == admins.size + 1
+    ids = List.filled_by(admins.size + 1, at => people.text_at("people.{at}.id"))
+    newest_id = ids[if admins.size == 1 { 0 } else { admins.size }]
+    for earlier in admins[..admins.size - 1] {
+      expect log_in(earlier.name).delete("/crew/{newest_id}").status() == 403
+    }
+
+    for id in ids {
+      expect newest.delete("/crew/{id}").status() == if id == newest_id { 409 } else { 204 }
+    }
+  })
+}
+
 test "a change of roles counts at once, in a session that's already open" {
   with_crew(crew => {
     id = crew.admin.post("/crew", new_person("ann", ["engineer"])).text_at("id")
