@@ -8,7 +8,7 @@ SPEC.md is a short brief. These are the answers that the service gives until the
 - **What are "the confirmed parts"?** The service's record of the car, which changes only when a mechanic confirms a step. A mechanic may confirm any step that's physically possible, even one that wasn't in the plan.
 - **Are readings private?** No. Everyone with an account sees every run, so an engineer can compare with a colleague's baseline.
 - **Can a wrong part description be corrected?** Yes, at any time, unless the car or an open request would then be impossible to build, or a covered slot would be left with no part.
-- **What if someone forgets their password?** The service sends no mail, so the admin removes the account and adds it again. Their earlier runs then no longer count as their own.
+- **What if someone forgets their password?** The service sends no mail, so the admin removes the account and adds it again. Their earlier runs then no longer count as their own. An admin is replaced by restarting with a new `ADMIN_NAME`, and the new one then removes them.
 
 ## Rules that must always hold
 1. A run is released only when the confirmed parts match its request exactly, and the car can't change while it's released.
@@ -36,5 +36,5 @@ SPEC.md is a short brief. These are the answers that the service gives until the
 - A wind speed is 0 to 1,000 km/h, with at most one decimal place. A step takes 1 to 10,000 whole minutes.
 - The name of a part, a slot or a channel is 1 to 64 of a-z, 0-9, - and _.
 - The quotas are 200 parts on the car or in a request, 20 covered slots for a part, 500 waiting requests, 500 channels for a run, 2,000 bytes for a note and 100,000 parts in the catalog.
-- Someone may have several roles. The admin starts with none, and can't remove their own account.
+- Someone may have several roles. The admin starts with none, and can't remove their own account or a later admin's.
 - A removed engineer's runs stay, with their name, and an operator can cancel any that are open.

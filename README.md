@@ -12,7 +12,7 @@ the run, the operator records its readings, and the engineer sees them beside a 
 
 | Setting | Default | Meaning |
 |-|-|-|
-| `ADMIN_NAME`, `ADMIN_PASSWORD` | | The first account, which adds the others |
+| `ADMIN_NAME`, `ADMIN_PASSWORD` | | The first account, which adds the others. Restart with a name that's never been used to add another admin, who can remove the earlier ones |
 | `PASS_LIMIT` | 3 | How many times a new request may be passed over. 0 is first come, first served |
 | `HOST`, `PORT` | 127.0.0.1, 8080 | Where it listens |
 | `HOSTS` | | The host names that it answers to, once it's deployed |

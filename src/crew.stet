@@ -5,7 +5,7 @@ import server/account
 import server/http { Anyone, Created, NoLimit, Reply, Request, Response, SignedIn, Staff }
 import server/members
 import server/verbs { Verbs }
-import ./state { database, Role }
+import ./state { admin_role, database, Role }
 
 pub fn add_routes(edit router: http.Router<Text>) {
   router.write("POST /logout", log_out)
@@ -19,6 +19,13 @@ pub fn add_routes(edit router: http.Router<Text>) {
     group.write("POST /password", change_password)
     group.write("POST /crew", add_person)
   })
+}
+
+// Adds the admin in the settings, unless that name has been used before. An admin can only remove
+// someone of a lower rank, so each outranks those before them.
+pub fn add_admin() {
+  highest = database.members().list().items.map(member => member.role).max() else 0
+  members.add_admin_from_env("ADMIN_NAME", "ADMIN_PASSWORD", database, max(highest + 1, admin_role))
 }
 
 // server/members limits the rate of logins itself.

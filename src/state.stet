@@ -15,7 +15,8 @@ import ./tunnel { Tunnel }
 pub type Role = engineer | mechanic | operator
 pub Role is Json
 
-// The server library's role for someone who manages accounts. It gives none of the crew's roles.
+// The server library's lowest role for someone who manages accounts. It gives none of the crew's
+// roles.
 pub const admin_role = 1
 
 pub data CatalogIndexes { slot: store.Index<Text> }
