@@ -28,6 +28,7 @@ SPEC.md is a short brief. These are the answers that the service gives until the
 - A request lists the whole car, so a fitted part that it leaves out comes off.
 - A request is refused if two of its parts share a slot, or some cover each other in a ring.
 - To rename a covered slot, take it out of each part's `covers` before moving its last part, and then put the new name in.
+- At startup, the log names any saved part that covers a slot with no part. It stays that way until someone corrects it.
 - Parts are never removed from the catalog. A correction applies at once, even to a changeover in progress.
 - A new service's car has no parts. Mechanics may confirm steps while no run is under way, which is how they record what's on it.
 - Canceling a run leaves the car as it is. An engineer can't edit a request, and a new one goes to the back of the queue.

@@ -18,6 +18,16 @@ pub fn add_routes(edit router: http.Router<Text>) {
   router.with(scans_queue, group => group.write("PUT /parts/:name", describe_part))
 }
 
+// The rules only look at the parts that a change touches, so older data may have some of these.
+pub fn stray_covers(state: State) -> List<Text> {
+  var names = List<Text>()
+  for row in state.catalog.all() {
+    if not row.value().covers.all(slot => state.has_slot(slot)) { names.push(row.key()) }
+  }
+
+  names
+}
+
 pub type PageSize = Int where 1 <= it <= 200
 
 data PartView is Json { name: Text, design: format.Flat<Design> }

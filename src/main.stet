@@ -38,6 +38,10 @@ fn main() {
   http_config.validate(host)
   with saved_state.Store = database.open(), settings.Given = settings.give(pass_limit) {
     crew.add_admin()
+    for name in catalog.stray_covers(database.state()) {
+      Log.line("WARNING: part {name} covers a slot that no part goes in, so correct it")
+    }
+
     cores.each(config.core_count(port), _ => {
       http.serve(
         host,
