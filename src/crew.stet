@@ -1,6 +1,7 @@
 // Accounts and their roles. Nobody signs up by themselves: an admin adds each person.
 import error
 import json { Json }
+import settings
 import server/account
 import server/http { Anyone, Created, NoLimit, Reply, Request, Response, SignedIn, Staff }
 import server/members
@@ -24,8 +25,13 @@ pub fn add_routes(edit router: http.Router<Text>) {
 // Adds the admin in the settings, unless that name has been used before. An admin can only remove
 // someone of a lower rank, so each outranks those before them.
 pub fn add_admin() {
-  highest = database.members().list().items.map(member => member.role).max() else 0
-  members.add_admin_from_env("ADMIN_NAME", "ADMIN_PASSWORD", database, max(highest + 1, admin_role))
+  accounts = database.members()
+  highest = accounts.list().items.map(member => member.role).max() else 0
+
+  // The library warns if that name is in use, and its rank is lower than the one it's given.
+  is_added = settings.text("ADMIN_NAME") is some(name) and accounts.any_by_name(name) is not none
+  rank = if is_added { admin_role } else { max(highest + 1, admin_role) }
+  members.add_admin_from_env("ADMIN_NAME", "ADMIN_PASSWORD", database, rank)
 }
 
 // server/members limits the rate of logins itself.

@@ -174,7 +174,12 @@ test "an admin who has left is removed by the one who replaces them" {
     restart_with_admin("ada")
     expect log_in("ada").delete("/crew/{id}").status() == 204
 
-    restart_with_admin("admin")  // The old settings don't bring them back.
+    // The same settings are fine next time, and the old ones don't bring the leaver back.
+    since = scenarios.checkpoint()
+    restart_with_admin("ada")
+    expect not since.was_logged("no working admin")
+    restart_with_admin("admin")
+    expect since.was_logged("no working admin")
     expect leaver.post("/crew", new_person("mole", ["mechanic"])).status() == 401
     expect try_log_in("admin", "admin password").status() == 401
   })
