@@ -116,8 +116,11 @@ values and send their answers is only tested.
 - Of the requests that can go without passing anyone over too often, the one with the fewest minutes
   is chosen, or the oldest if they tie. Each choice takes one off the most runs that anyone else can
   still have to wait for.
-- A run is shown with its saved readings. Once it and the run that it names are measured, its
-  difference is its reading minus that run's, for just the channels that both have.
+- A run is shown as `released` just while it's the one that has been released in the tunnel, with
+  the car ready for it.
+- A run is shown with its parts, its wind speed and its saved readings. Once it and the run that it
+  names are measured, its difference is its reading minus that run's, for just the channels that
+  both have.
 
 Only tested:
 - That the routes accept what's fair, save what was sent, give a new request the limit in

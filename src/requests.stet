@@ -138,7 +138,16 @@ pub data RunView is Json {
 }
 
 pub fn view(state: State, id: Str, run: Run) -> RunView {
+  claim result.id == id and result.parts == run.parts and result.wind_kph == run.wind_kph
   claim result.readings == measured(state, id)
+
+  // An operator starts the wind on seeing this, so the car has to be ready for that very run.
+  claim (result.status is :released)
+    == (state.outcomes.row(id) is none
+      and state.tunnel.job is some(job)
+      and job.run == id
+      and job.is_released
+      and job.parts == state.tunnel.car)
 
   // The difference is this run's readings minus those of the run that it names, once both have
   // them.
