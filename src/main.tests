@@ -648,6 +648,20 @@ test "when a correction races with a step or a request that it would spoil, only
   })
 }
 
+test "when a slot is covered just as its last part leaves, only one succeeds" {
+  with_crew(Crew { engineer, mechanic, .. } => {
+    replies = simulate(only: [], () => tasks.map_index(2, i => {
+      if i == 0 {
+        return engineer.put("/parts/splitter", design("chin", 3)).status()
+      }
+
+      mechanic.put("/parts/guard", design("guard", 1, ["lip"])).status()
+    }))
+
+    expect replies == [200, 400] or replies == [409, 201]
+  })
+}
+
 // ## Limits
 
 // test/run.stet shows that each of these is accepted at its limit.
