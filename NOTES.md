@@ -8,6 +8,8 @@ SPEC.md is a short brief. These are the answers that the service gives until the
 - **What are "the confirmed parts"?** The service's record of the car, which changes only when a mechanic confirms a step. A mechanic may confirm any step that's physically possible, even one that wasn't in the plan.
 - **Are readings private?** No. Everyone with an account sees every run, so an engineer can compare with a colleague's baseline.
 - **Can a wrong part description be corrected?** Yes, at any time, unless the car or an open request would then be impossible to build, or a covered slot would be left with no part.
+- **Should a correction that uncovers a part need a second look?** It doesn't get one. A correction replaces the whole description, so one that leaves out `covers`, or moves a part to a slot that nothing covers, lets a mechanic take that part off at once. A part's own `slot` may be any name, so a misspelled one counts as a new, uncovered slot. The alternatives are a fixed list of slots, or a mechanic's approval for such changes.
+- **How long are runs kept, and how much may one person use?** Runs are kept for ever, in memory, and nobody has a quota of their own. So one engineer can take all 500 places in the queue, keep the crew's writes waiting with corrections while it's full, or fill the memory by requesting and canceling. With 256 MB that takes about 7,000 of the largest requests. Writes then start to get 507, and only more memory cures it. The alternatives are quotas for each person, and keeping ended runs on disk or for a set time.
 - **What if someone forgets their password?** The service sends no mail, so the admin removes the account and adds it again. Their earlier runs then no longer count as their own. An admin is replaced by restarting with a new `ADMIN_NAME`, and the new one then removes them.
 
 ## Rules that must always hold

@@ -66,7 +66,7 @@ call GET /runs/$trial     # its comparison has "difference":{"drag_n":-7.400000}
 | `POST /password` | signed in | Takes `old_password` and `new_password`, and returns a new `token` |
 | `GET /crew`, `POST /crew` | admin | Lists people, or adds one with `name`, `password` and `roles` |
 | `PUT /crew/:id/roles`, `DELETE /crew/:id` | admin | Sets someone's `roles`, or removes them |
-| `PUT /parts/:name` | engineer, mechanic | Adds or corrects a part: its `slot`, the slots that it `covers`, `fit_minutes` and `remove_minutes` |
+| `PUT /parts/:name` | engineer, mechanic | Adds a part, or replaces all of its description: its `slot`, the slots that it `covers`, `fit_minutes` and `remove_minutes` |
 | `GET /parts` | signed in | Lists the parts |
 | `POST /runs` | engineer | Requests a run: every one of its `parts`, `wind_kph`, and optionally `compare_to` and `note` |
 | `GET /runs`, `GET /runs/:id` | signed in | Shows runs, newest first, with `readings` and `comparison`. `?mine=true` lists your own |
@@ -81,13 +81,15 @@ call GET /runs/$trial     # its comparison has "difference":{"drag_n":-7.400000}
 | `GET /healthz` | anyone | Says whether the service is up |
 
 A run's `status` goes from `queued` to `changeover`, `released` and `measured`, or to `canceled`.
-`/parts` and `/runs` come in pages of `limit` (up to 200): pass a page's `next` as `from`. A refusal
-has an `error` code and a `message`. Send an `idempotency-key` header to make a write safe to retry.
+`/parts` and `/runs` come in pages of `limit` (up to 200), or fewer if the items are large. Pass a
+page's `next` as `from`, until there's none. A refusal has an `error` code and a `message`. Send an
+`idempotency-key` header to make a write safe to retry.
 
 ## What's proved, and what's tested
 
-Proved for every route, and checked again as each change is saved. The proofs assume that the server
-library and its store work as documented, and that only this service has written the data.
+Proved for every route, and checked again as each change is saved, except that a count staying within
+its limit is only proved. The proofs assume that the server library and its store work as documented,
+and that only this service has written the data.
 - A run is released only when the confirmed parts are exactly the requested ones, and the car doesn't
   change while it's released.
 - No step is accepted that removes a covered part, or fits one under another or into a taken slot,
@@ -102,7 +104,7 @@ library and its store work as documented, and that only this service has written
 - Only a mechanic changes the car or releases a run. Readings are saved only by an operator, and only
   for the released run. Only an admin gives out roles.
 - Parts are described, and runs are requested, started, handed back and canceled, only by the people
-  that the table above names. Nobody requests a run for someone else.
+  that the table above names. Each request is saved under its sender's account.
 - A request and its readings never change once they're saved, and its comparison run exists.
 
 Proved of single functions, for the calls that don't panic. That the routes feed them the right
@@ -126,6 +128,8 @@ Only tested:
 - That the routes accept what's fair, save what was sent, give a new request the limit in
   `PASS_LIMIT`, and time each waiting request from the car as it is. Generated days of work, with
   corrections, cancellations and restarts, are compared with a model that tries every sequence of steps.
+- That a run shows its sender's name and the right status apart from `released`, and that a refusal
+  of a set of parts names one that's at fault.
 - That no request causes a panic.
 - Signing in, and who may read and manage accounts.
 - Callers who act at the same time, and crashes, power cuts and retries.
