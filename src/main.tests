@@ -42,11 +42,20 @@ fn design(slot: Str, minutes: Int, covers: List<Text> = []) -> Text {
 
 data Crew { admin: TestClient, engineer: TestClient, mechanic: TestClient, operator: TestClient }
 
-// Adds one person in each role, and a catalog in which a splitter covers the bumper, and the bumper
-// covers the floor.
-fn set_up() -> Crew {
+// Adds one person in each role.
+fn hire_crew() -> Crew {
   admin = log_in("admin")
-  engineer = hire(admin, "eve", "engineer")
+  Crew {
+    admin,
+    engineer: hire(admin, "eve", "engineer"),
+    mechanic: hire(admin, "max", "mechanic"),
+    operator: hire(admin, "olga", "operator"),
+  }
+}
+
+// Adds a crew, and a catalog in which a splitter covers the bumper, which covers the floor.
+fn set_up() -> Crew {
+  crew = hire_crew()
   for (name, body) in [
     ("floor-a", design("floor", 20)),
     ("floor-b", design("floor", 20)),
@@ -55,15 +64,10 @@ fn set_up() -> Crew {
     ("wing-a", design("wing", 5)),
     ("wing-b", design("wing", 5)),
   ] {
-    expect engineer.put("/parts/{name}", body).status() == 201
+    expect crew.mechanic.put("/parts/{name}", body).status() == 201
   }
 
-  Crew {
-    admin,
-    engineer,
-    mechanic: hire(admin, "max", "mechanic"),
-    operator: hire(admin, "olga", "operator"),
-  }
+  crew
 }
 
 fn with_crew(scene: fn(Crew)) { with_server(() => scene(set_up())) }
@@ -616,16 +620,16 @@ test "respelling a slot doesn't leave its part looking uncovered" {
     expect refusal(moved) == "409 breaks_cover" and moved.contains("splitter")
 
     // It can be done along with the splitter's description.
-    expect crew.engineer.put("/parts/splitter", design("lip", 3)).status() == 200
-    expect crew.engineer.put("/parts/bumper", respelled).status() == 200
+    expect crew.mechanic.put("/parts/splitter", design("lip", 3)).status() == 200
+    expect crew.mechanic.put("/parts/bumper", respelled).status() == 200
     expect crew.engineer.put("/parts/splitter", design("lip", 3, ["front"])).status() == 200
     expect refusal(crew.step("remove", "bumper")) == "409 covered"
   })
 }
 
 test "a part can't cover the slot that it leaves, unless another part goes there" {
-  with_crew(Crew { engineer, .. } => {
-    expect engineer.put("/parts/wing-a", design("tail", 5, ["wing"])).status() == 200
+  with_crew(Crew { engineer, mechanic, .. } => {
+    expect mechanic.put("/parts/wing-a", design("tail", 5, ["wing"])).status() == 200
     expect refusal(engineer.put("/parts/splitter", design("chin", 3, ["lip"])))
       == "400 unknown_slot"
   })
@@ -649,10 +653,10 @@ test "when a correction races with a step or a request that it would spoil, only
 }
 
 test "when a slot is covered just as its last part leaves, only one succeeds" {
-  with_crew(Crew { engineer, mechanic, .. } => {
+  with_crew(Crew { mechanic, .. } => {
     replies = simulate(only: [], () => tasks.map_index(2, i => {
       if i == 0 {
-        return engineer.put("/parts/splitter", design("chin", 3)).status()
+        return mechanic.put("/parts/splitter", design("chin", 3)).status()
       }
 
       mechanic.put("/parts/guard", design("guard", 1, ["lip"])).status()
@@ -1095,9 +1099,9 @@ fn set_up_shift(name: Str) -> Customer {
     operator: hire(admin, "{name}-operator", "operator"),
   }
 
-  _ = crew.engineer.put("/parts/floor-a", design("floor", 20))
+  _ = crew.mechanic.put("/parts/floor-a", design("floor", 20))
   _ = crew.engineer.put("/parts/floor-b", design("floor", 30))
-  _ = crew.engineer.put("/parts/bumper", design("nose", 10, ["floor"]))
+  _ = crew.mechanic.put("/parts/bumper", design("nose", 10, ["floor"]))
   baseline = crew.request([])
   run = crew.next().text_at("run.id")
   for part in ["floor-a", "bumper"] { _ = crew.step("fit", part) }

@@ -19,7 +19,7 @@ test "only an admin gives out roles" {
 
 test "a part is never removed from the catalog" {
   var before = State {}
-  before.catalog.put("floor", Design { slot: "floor", fit_minutes: 1, remove_minutes: 1 })
+  before.catalog.put("floor", floor_a.design)
   expect broken_rule(before, "eve", state => state.catalog.remove("floor"))
     == "a part is never removed from the catalog"
 }
@@ -371,7 +371,7 @@ test "only an operator ends a release" {
 test "only an engineer or a mechanic describes a part" {
   rule = "only an engineer or a mechanic describes a part"
   name: Name = each("wing", "new-wing")
-  expect allowed(with_car(), rule, state => describe(edit state, name, "tail"))
+  expect allowed(with_car(), rule, state => describe(edit state, name, "wing", ["nose"]))
     == ["eve", "ed", "max"]
 }
 
