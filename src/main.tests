@@ -666,6 +666,97 @@ test "when a slot is covered just as its last part leaves, only one succeeds" {
   })
 }
 
+// ## Slips in a description
+
+const under_bumper: List<Text> = ["remove bumper", "remove floor-a", "fit floor-b", "fit bumper"]
+
+// Starts a changeover from floor-a to floor-b, under a bumper. Each step takes 5 minutes.
+fn with_floor_swap(scene: fn(Crew)) {
+  with_server(() => {
+    crew = hire_crew()
+    for (name, body) in [
+      ("floor-a", design("floor", 5)),
+      ("floor-b", design("floor", 5)),
+      ("wing", design("tail", 5)),
+      ("bumper", design("nose", 5, ["floor"])),
+    ] {
+      expect crew.mechanic.put("/parts/{name}", body).status() == 201
+    }
+
+    crew.fit_all(["floor-a", "bumper"])
+    _ = crew.request(["floor-b", "bumper"])
+    expect steps_in(crew.next()) == under_bumper
+    scene(crew)
+  })
+}
+
+fn Crew.expect_steps(self, steps: [Text], minutes: Int) {
+  tunnel = @mechanic.get("/tunnel")
+  expect steps_in(tunnel) == steps and tunnel.int_at("minutes") == minutes
+}
+
+test "a description that leaves out its covers is refused, and the floor stays covered" {
+  with_floor_swap(crew => {
+    Crew { engineer, mechanic, .. } = crew
+    for (sender, name) in [(engineer, "bumper"), (mechanic, "bumper"), (engineer, "bumper-b")] {
+      refused = sender.put("/parts/{name}", `{"slot":"nose","fit_minutes":5,"remove_minutes":5}`)
+      expect refused.status() == 400 and refused.text_at("field") == "covers"
+    }
+
+    crew.expect_steps(under_bumper, 20)
+    expect refusal(crew.step("remove", "floor-a")) == "409 covered"
+  })
+}
+
+fn expect_needs_mechanic(reply: Reply, named: Str) {
+  expect refusal(reply) == "403 needs_mechanic" and reply.text_at("message").words().has(named)
+}
+
+fn slower_bumper(covers: List<Text>) -> Text {
+  json.object()
+    .put("slot", "nose")
+    .put("covers", covers)
+    .put("fit_minutes", 5)
+    .put("remove_minutes", 6)
+    .finish()
+}
+
+test "an engineer adds parts, minutes and covers, but only a mechanic opens a slot or uncovers" {
+  with_floor_swap(crew => {
+    Crew { engineer, mechanic, .. } = crew
+    expect engineer.put("/parts/bumper", slower_bumper(["floor"])).status() == 200
+    crew.expect_steps(under_bumper, 21)
+
+    // Dropping a cover.
+    expect_needs_mechanic(engineer.put("/parts/bumper", slower_bumper([])), "floor-a")
+    expect_needs_mechanic(engineer.put("/parts/bumper", slower_bumper(["tail"])), "floor-a")
+    expect refusal(engineer.put("/parts/bumper", slower_bumper(["flor"]))) == "400 unknown_slot"
+    crew.expect_steps(under_bumper, 21)
+    expect engineer.put("/parts/bumper", slower_bumper(["floor", "tail"])).status() == 200
+
+    // Misspelling a new part's slot.
+    expect_needs_mechanic(engineer.put("/parts/floor-c", design("flor", 5)), "flor")
+    expect not engineer.get("/parts").contains("floor-c")
+    expect engineer.put("/parts/floor-c", design("floor", 5)).status() == 201
+
+    // Moving a part that isn't on the car. The bumper covers the tail, but not its own slot.
+    expect_needs_mechanic(engineer.put("/parts/floor-c", design("nose", 5)), "floor-c")
+    expect engineer.put("/parts/floor-c", design("tail", 5)).status() == 200
+
+    // Parts that cover nothing, and that nothing covers.
+    expect engineer.put("/parts/bumper-b", design("nose", 5)).status() == 201
+    expect mechanic.put("/parts/mirror", design("door", 5)).status() == 201
+    expect engineer.put("/parts/mirror", design("door", 7)).status() == 200
+    expect_needs_mechanic(engineer.put("/parts/mirror", design("roof", 7)), "roof")
+
+    expect mechanic.put("/parts/bumper", design("nose", 5)).status() == 200
+    crew.expect_steps(["remove floor-a", "fit floor-b"], 10)
+    kill()
+    start([])
+    crew.expect_steps(["remove floor-a", "fit floor-b"], 10)
+  })
+}
+
 // ## Limits
 
 // test/run.stet shows that each of these is accepted at its limit.
