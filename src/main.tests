@@ -708,6 +708,27 @@ test "a description that leaves out its covers is refused, and the floor stays c
   })
 }
 
+test "no field of a description may be left out or null, for any sender or part" {
+  with_floor_swap(Crew { engineer, mechanic, operator, .. } => {
+    parts = engineer.get("/parts").body
+    fields = [("slot", `"nose"`), ("covers", "[]"), ("fit_minutes", "5"), ("remove_minutes", "5")]
+    for (omitted, _) in fields {
+      others = fields.filter(((field, _)) => field != omitted)
+      for sent in [others, others + [(omitted, "null")]] {
+        body = "\{{sent.map(((field, value)) => "{json.quote(field)}:{value}").join(",")}}"
+        for sender in [engineer, mechanic, operator] {
+          for name in ["bumper", "bumper-b"] {
+            refused = sender.put("/parts/{name}", body)
+            expect refused.status() == 400 and refused.text_at("field") == omitted
+          }
+        }
+      }
+    }
+
+    expect engineer.get("/parts").body == parts
+  })
+}
+
 fn expect_needs_mechanic(reply: Reply, named: Str) {
   expect refusal(reply) == "403 needs_mechanic" and reply.text_at("message").words().has(named)
 }
@@ -849,11 +870,12 @@ type PartNumber = Int where 0 <= it <= 5
 type PartSet = Int where 0 <= it < 64
 type Slot = floor | nose | lip | wing
 type SmallLimit = Int where 0 <= it <= 2
+type Describer = engineer | mechanic
 data Times { fit: SmallMinutes, remove: SmallMinutes }
 
 // A u8 picks one of the runs so far, and a none picks the one in the tunnel.
 type Action =
-  | correct(PartNumber, Slot, Slot?, Times)
+  | correct(Describer, PartNumber, Slot, Slot?, Times)
   | request(PartSet, u8?)
   | next
   | step(PartNumber, Bool)
@@ -904,18 +926,30 @@ fn expect_outcome(reply: Reply, is_accepted: Bool, status: Int = 200) {
   expect reply.status() == if is_accepted { status } else { 409 }
 }
 
-fn Model.correct(edit self, crew: Crew, at: Int, slot: Name, covers: List<Name>, times: Times) {
-  var catalog = copy @catalog
-  catalog[at].design = parts.Design {
-    slot,
-    covers,
-    fit_minutes: times.fit,
-    remove_minutes: times.remove,
-  }
+// Returns the names of each part that covers another, and of that other.
+fn covering_pairs(catalog: [Part]) -> List<(Name, Name)> {
+  catalog.flat_map(outer => {
+    catalog
+      .filter(inner => outer.design.covers.has(inner.design.slot))
+      .map(inner => (outer.name, inner.name))
+  })
+}
 
-  reply = crew.engineer.put("/parts/{catalog[at].name}", json.encode(catalog[at].design))
+// Returns the slots that this catalog would open, and the parts that it would uncover.
+fn Model.opened_or_uncovered(self, catalog: [Part]) -> List<Name> {
+  slots = @catalog.map(part => part.design.slot)
+  opened = catalog.map(part => part.design.slot).filter(slot => not slots.has(slot))
+  kept = covering_pairs(catalog)
+  opened + covering_pairs(@catalog).filter(pair => not kept.has(pair)).map(pair => pair.1)
+}
+
+fn Model.describe(edit self, crew: Crew, sender: Describer, described: Part) {
+  others = @catalog.filter(part => part.name != described.name)
+  catalog = (others + [described]).sorted_by(part => part.name)
+  client = if sender is :engineer { crew.engineer } else { crew.mechanic }
+  reply = client.put("/parts/{described.name}", json.encode(described.design))
   slots = catalog.map(part => part.design.slot)
-  if not covers.all(covered => slots.has(covered)) {
+  if not described.design.covers.all(covered => slots.has(covered)) {
     expect refusal(reply) == "400 unknown_slot"
     return
   }
@@ -924,8 +958,28 @@ fn Model.correct(edit self, crew: Crew, at: Int, slot: Name, covers: List<Name>,
   fits =
     cars.has(@car) and @runs.all(run => run.stage is :measured | :canceled or cars.has(run.parts))
   is_fair = fits and catalog.all(part => part.design.covers.all(covered => slots.has(covered)))
-  expect_outcome(reply, is_fair)
+  causes = @opened_or_uncovered(catalog)
+  if is_fair and sender is :engineer and not causes.is_empty() {
+    expect refusal(reply) == "403 needs_mechanic"
+    expect causes.any(name => reply.text_at("message").words().has(name))
+    return
+  }
+
+  expect_outcome(reply, is_fair, if catalog.size > @catalog.size { 201 } else { 200 })
   if is_fair { @catalog = catalog }
+}
+
+fn Model.correct(
+  edit self,
+  crew: Crew,
+  sender: Describer,
+  at: Int,
+  slot: Name,
+  covers: List<Name>,
+  times: Times,
+) {
+  design = parts.Design { slot, covers, fit_minutes: times.fit, remove_minutes: times.remove }
+  @describe(crew, sender, Part { name: @catalog[at].name, design })
 }
 
 fn Model.request(edit self, crew: Crew, set: Int, choice: u8?) {
@@ -1028,9 +1082,9 @@ fn Model.cancel(edit self, crew: Crew, choice: u8?) {
 
 fn Model.act(edit self, crew: Crew, action: Action) {
   match action {
-    :correct(at, slot, covered, times) => {
+    :correct(sender, at, slot, covered, times) => {
       covers: List<Name> = if covered is some(other) and other != slot { [other.name] } else { [] }
-      @correct(crew, at, slot.name, covers, times)
+      @correct(crew, sender, at, slot.name, covers, times)
     }
     :request(set, other) => @request(crew, set, other)
     :next => @next(crew)
@@ -1055,7 +1109,17 @@ fn Model.act(edit self, crew: Crew, action: Action) {
   @expect_views(crew.engineer)
 }
 
+fn Model.expect_catalog(self, client: TestClient) {
+  listed = client.get("/parts")
+  expect listed.int_at("parts.size") == @catalog.size
+  for at, part in @catalog {
+    expect listed.text_at("parts.{at}.name") == part.name
+    expect json.decode<parts.Design>(listed.json_at("parts.{at}")) == part.design
+  }
+}
+
 fn Model.expect_views(self, client: TestClient) {
+  @expect_catalog(client)
   tunnel = client.get("/tunnel")
   expect tunnel.json_at("car") == json.encode(@names(@car))
   if @current() is some(at) {
@@ -1112,7 +1176,7 @@ test "every action has the outcome that a plain model gives" (
     // Fitting and removing take different times, so a changeover isn't as long as its reverse.
     var model = Model { catalog, limit }
     for at, part in catalog {
-      model.correct(crew, at, part.design.slot, part.design.covers, times[at])
+      model.correct(crew, :engineer, at, part.design.slot, part.design.covers, times[at])
     }
 
     for (set, other) in backlog { model.request(crew, set, other) }
@@ -1123,6 +1187,21 @@ test "every action has the outcome that a plain model gives" (
     for at in 0..model.runs.size { model.act(crew, :finish_run(i8(at))) }
 
     expect model.runs.all(run => run.stage is :measured | :canceled)
+  })
+}
+
+type Descriptions = List<(Describer, PartNumber, samples.Sketch)> where it.size <= 40
+
+// The test above has no new parts, and too few corrections to often move one between two covers.
+test "every description has the outcome that a plain model gives" (descriptions: Descriptions) {
+  set_time_limit(5m)
+  with_server(() => {
+    crew = hire_crew()
+    var model = Model { catalog: [], limit: 3 }
+    for (sender, number, sketch) in descriptions {
+      model.describe(crew, sender, Part { name: "part-{number}", design: sketch.design() })
+      model.expect_catalog(crew.operator)
+    }
   })
 }
 

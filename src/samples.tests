@@ -19,19 +19,18 @@ pub type SmallMinutes = Int where 1 <= it <= 9
 pub data Sketch { slot: Slot, covers: (Slot?, Slot?), fit: SmallMinutes, remove: SmallMinutes }
 pub type Sketches = List<Sketch> where it.size <= 8
 
-pub fn parts_from(sketches: [Sketch]) -> List<Part> {
-  List.filled_by(sketches.size, at => {
-    Sketch { slot, covers, fit, remove } = sketches[at]
-    covered = [covers.0, covers.1].filter_map(each => each).filter(each => each != slot)
-    design = Design {
-      slot: slot.name,
-      covers: covered.map(each => Name(each.name)),
-      fit_minutes: fit,
-      remove_minutes: remove,
-    }
+pub fn Sketch.design(self) -> Design {
+  covered = [@covers.0, @covers.1].filter_map(each => each).filter(each => each != @slot)
+  Design {
+    slot: @slot.name,
+    covers: covered.map(each => Name(each.name)),
+    fit_minutes: @fit,
+    remove_minutes: @remove,
+  }
+}
 
-    Part { name: "part-{at}", design }
-  })
+pub fn parts_from(sketches: [Sketch]) -> List<Part> {
+  List.filled_by(sketches.size, at => Part { name: "part-{at}", design: sketches[at].design() })
 }
 
 // Returns the parts whose bits are set in `subset`.

@@ -1,5 +1,5 @@
 // The stored data, and the rules that every change to it has to follow.
-part buildable, known_slots, pass_limit
+part buildable, known_slots, pass_limit, uncovering
 
 import json { Json }
 import server/http
@@ -252,6 +252,26 @@ pub State is saved_state.Stored {
     kept_may_describe =
       tx.keeps_rule("only an engineer or a mechanic describes a part", may_describe)
     proved require kept_may_describe
+
+    may_open = is_mechanic
+      or catalog.all_new_values(
+        before.catalog,
+        design => design.slot,
+        slot => before.has_slot(slot),
+      )
+    kept_may_open = tx.keeps_rule("only a mechanic opens a slot", may_open)
+    proved require kept_may_open
+
+    may_uncover = is_mechanic
+      or catalog.all_changes(
+        before.catalog,
+        (name, _, _) => uncovered_part(before, after, name) is none,
+      )
+    kept_may_uncover = tx.keeps_rule("only a mechanic uncovers a part", may_uncover)
+    proved require kept_may_uncover
+    if not tx.skips_proof {
+      proved require is_mechanic or keeps_covers(before, after)
+    }
 
     may_request = runs.all_new_values(
       before.runs,

@@ -355,7 +355,11 @@ test "a request is open until it's measured or canceled, and no longer" {
 
 // Returns who can make this edit. Everyone else has to be refused by `rule`.
 fn allowed(before: State, rule: Str, make_edit: fn(edit State)) -> List<Str> {
-  ["admin", "eve", "ed", "max", "olga", ""].filter(user_id => {
+  allowed_among(["admin", "eve", "ed", "max", "olga", ""], before, rule, make_edit)
+}
+
+fn allowed_among(people: [Str], before: State, rule: Str, make_edit: fn(edit State)) -> List<Str> {
+  people.filter(user_id => {
     broken = broken_rule(before, user_id, make_edit) else return true
     expect broken == rule
     false
@@ -373,6 +377,68 @@ test "only an engineer or a mechanic describes a part" {
   name: Name = each("wing", "new-wing")
   expect allowed(with_car(), rule, state => describe(edit state, name, "wing", ["nose"]))
     == ["eve", "ed", "max"]
+}
+
+// As `allowed`, but it only tries an engineer and a mechanic.
+fn describers(before: State, rule: Str, make_edit: fn(edit State)) -> List<Str> {
+  allowed_among(["eve", "max"], before, rule, make_edit)
+}
+
+test "only a mechanic opens a slot" {
+  rule = "only a mechanic opens a slot"
+  name: Name = each("wing", "new-wing")
+  expect describers(with_car(), rule, state => describe(edit state, name, "tail")) == ["max"]
+  expect describers(with_car(), rule, state => describe(edit state, name, "nose")) == ["eve", "max"]
+
+  // Two parts can't vouch for each other's slot.
+  both = describers(with_car(), rule, state => {
+    describe(edit state, name, "tail")
+    describe(edit state, "fin", "tail")
+  })
+
+  expect both == ["max"]
+}
+
+const uncovers = "only a mechanic uncovers a part"
+
+test "only a mechanic uncovers a part, on the car or off it" {
+  var before = with_car()
+  if each(false, true) {
+    for name in ["bumper", "floor-a"] { before.tunnel.remove(name) }
+  }
+
+  covers: List<Name> = each([], ["wing"])
+  expect describers(before, uncovers, state => describe(edit state, "bumper", "nose", covers))
+    == ["max"]
+  expect describers(before, uncovers, state => describe(edit state, "floor-b", "wing")) == ["max"]
+}
+
+test "an engineer moves a part only to a slot that each of its covers reaches" {
+  var before = with_car()
+  describe(edit before, "bumper", "nose", ["floor", "wing"])
+  expect describers(before, uncovers, state => describe(edit state, "floor-b", "wing"))
+    == ["eve", "max"]
+
+  describe(edit before, "skirt", "sill", ["floor"])
+  expect describers(before, uncovers, state => describe(edit state, "floor-b", "wing")) == ["max"]
+}
+
+test "an engineer moves a slot's parts and their cover in one change, if it leaves none behind" {
+  moves_both = each(false, true)
+  senders = describers(with_car(), uncovers, state => {
+    describe(edit state, "bumper", "nose", ["wing"])
+    describe(edit state, "floor-a", "wing")
+    if moves_both { describe(edit state, "floor-b", "wing") }
+  })
+
+  expect senders.has("eve") == moves_both
+}
+
+test "an engineer mends a cover that was saved with an unknown slot, since it's over no part" {
+  var before = with_car()
+  describe(edit before, "bumper", "nose", ["flor"])
+  expect broken_rule(before, "eve", state => describe(edit state, "bumper", "nose", ["floor"]))
+    is none
 }
 
 test "only an engineer requests a run, and only for themselves" {

@@ -1,0 +1,52 @@
+// What `State.rules` asks of a description that doesn't come from a mechanic. The steps go by the
+// catalog, so a part that's wrongly uncovered there looks free to come off.
+part of state
+
+// Returns a part that has lost a cover because this one dropped a slot from its covers, or moved.
+// Only for a move does it read every part.
+pub fn uncovered_part(before: State, after: State, corrected: Str) -> Text? {
+  claim if result is some(inner) {
+    any outer: Text {
+      before.covers(outer, inner) and not after.covers(outer, inner)
+    }
+  }
+
+  was = before.catalog.get(corrected) else return none
+  now = after.catalog.get(corrected) else return none
+  for slot in was.covers {
+    if now.covers.has(slot) { continue }
+    for inner in before.catalog.all_with_key(it => it.slot, slot).keys() {
+      if not after.is_over(corrected, inner) { return inner }
+    }
+  }
+
+  if now.slot == was.slot { return none }
+  for outer in before.catalog.all() {
+    if outer.value().covers.has(was.slot) and not after.is_over(outer.key(), corrected) {
+      return corrected
+    }
+  }
+
+  none
+}
+
+fn State.is_over(self, outer: Str, inner: Str) -> Bool {
+  @catalog.get(outer) is some(above)
+    and @catalog.get(inner) is some(below)
+    and above.covers.has(below.slot)
+}
+
+// Each part still covers all those that it did, whether or not they're on the car.
+spec fn keeps_covers(before: State, after: State) -> Bool {
+  every outer: Text {
+    every inner: Text {
+      if before.covers(outer, inner) { after.covers(outer, inner) }
+    }
+  }
+}
+
+pub spec fn State.covers(self, outer: Text, inner: Text) -> Bool {
+  @catalog.row(outer) is some(above)
+    and @catalog.row(inner) is some(below)
+    and above.covers.has(below.slot)
+}
