@@ -33,8 +33,8 @@ call POST /crew '{"name":"ann","password":"wind in the wires","roles":["engineer
 log_in ann 'wind in the wires'
 
 # Describe the parts from the inside out, and record what's on the car.
-call PUT /parts/floor-a '{"slot":"floor","fit_minutes":20,"remove_minutes":15}'
-call PUT /parts/floor-b '{"slot":"floor","fit_minutes":20,"remove_minutes":15}'
+call PUT /parts/floor-a '{"slot":"floor","covers":[],"fit_minutes":20,"remove_minutes":15}'
+call PUT /parts/floor-b '{"slot":"floor","covers":[],"fit_minutes":20,"remove_minutes":15}'
 call PUT /parts/bumper '{"slot":"nose","covers":["floor"],"fit_minutes":10,"remove_minutes":5}'
 call POST /tunnel/steps '{"action":"fit","part":"floor-a"}'
 call POST /tunnel/steps '{"action":"fit","part":"bumper"}'

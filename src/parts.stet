@@ -18,7 +18,8 @@ pub type CoveredSlots = List<Name> where it.size <= 20, "can have at most 20 slo
 // parts, so a new floor panel is covered by whatever covered the old one.
 pub data Design {
   slot: Name,
-  covers: CoveredSlots = [],
+  // It has no default, since leaving it out would uncover parts.
+  covers: CoveredSlots,
   fit_minutes: Minutes,
   remove_minutes: Minutes,
 } where not covers.has(slot), "can't cover its own slot"
