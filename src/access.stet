@@ -6,6 +6,7 @@ import ./state { Role, State }
 
 pub type Action =
   | describe_part
+  | open_or_uncover
   | request_run
   | start_changeover
   | confirm_step
@@ -17,6 +18,7 @@ pub type Action =
 
 table may(role: Role, action: Action) -> Bool {
   :engineer or :mechanic | :describe_part                 => true
+  :mechanic              | :open_or_uncover               => true
   :engineer              | :request_run                   => true
   :mechanic or :operator | :start_changeover              => true
   :mechanic              | :confirm_step or :release      => true
@@ -27,8 +29,12 @@ table may(role: Role, action: Action) -> Bool {
 }
 
 // This is called inside the change, so a role that was just taken away no longer counts.
+pub fn is_allowed(state: State, tx: Tx, action: Action) -> Bool {
+  Role.all.any(role => may(role, action) and state.has_role(tx.user_id, role))
+}
+
 pub fn permit(state: State, tx: Tx, action: Action) {
-  if not Role.all.any(role => may(role, action) and state.has_role(tx.user_id, role)) {
+  if not is_allowed(state, tx, action) {
     fail error.forbidden("None of your roles allows that.", code: "wrong_role")
   }
 }

@@ -6,8 +6,8 @@ import server/http { Request, Response, SignedIn }
 import server/verbs { Verbs }
 import ./access
 import ./parts { Design, Name }
-import ./refusals { conflict }
-import ./state { database, scans_queue, State }
+import ./refusals { conflict, needs_mechanic }
+import ./state { database, scans_queue, State, uncovered_part }
 
 const max_parts = 100_000
 
@@ -50,12 +50,18 @@ fn describe_part(caller: SignedIn<Text>, request: Request, name: Str, design: De
     access.permit(state, tx, :describe_part)
     _ = error.check_field("name", Name.of(name), "must be 1 to 64 of a-z, 0-9, - and _")
     check_room(state, name)
-    old_slot = state.catalog.get(name)?.slot
+    before = copy state
+    old_slot = before.catalog.get(name)?.slot
     state.catalog.put(name, design)
     check_covered_slots(state, design)
     if old_slot is some(slot) {
       check_still_buildable(state, name)
       check_no_stray_cover(state, slot)
+    }
+
+    // This comes last, so that it only refuses what a mechanic could save.
+    if not access.is_allowed(before, tx, :open_or_uncover) {
+      check_needs_no_mechanic(before, state, name, design.slot)
     }
 
     status: u16 = if old_slot is none { 201 } else { 200 }
@@ -87,6 +93,21 @@ fn check_no_stray_cover(state: State, old_slot: Name) {
       `{part} would cover a slot that no part goes in, so correct it first.`,
       [("part", outer)],
     )
+  }
+}
+
+// A new slot may be a misspelled one, which would leave its part looking uncovered.
+fn check_needs_no_mechanic(before: State, after: State, described: Str, slot: Name) {
+  if not before.has_slot(slot) {
+    fail needs_mechanic(`No part goes in {slot} yet, and only a mechanic may open a slot.`, [
+      ("slot", slot),
+    ])
+  }
+
+  if uncovered_part(before, after, described) is some(inner) {
+    fail needs_mechanic(`{part} would lose a cover, and only a mechanic may uncover a part.`, [
+      ("part", inner),
+    ])
   }
 }
 

@@ -778,6 +778,34 @@ test "an engineer adds parts, minutes and covers, but only a mechanic opens a sl
   })
 }
 
+test "an engineer opens a slot and uncovers a part just while they're also a mechanic" {
+  with_floor_swap(crew => {
+    id = crew.admin.post("/crew", new_person("ann", ["engineer", "mechanic"])).text_at("id")
+    ann = log_in("ann")
+    expect ann.put("/parts/floor-b", design("tray", 5)).status() == 200
+
+    expect crew.admin.put("/crew/{id}/roles", `{"roles":["engineer","operator"]}`).status() == 200
+    expect_needs_mechanic(ann.put("/parts/mirror", design("door", 5)), "door")
+    expect_needs_mechanic(ann.put("/parts/bumper", design("nose", 5)), "floor-a")
+  })
+}
+
+test "when two engineers cover a slot and drop that cover at once, the cover stays" {
+  with_crew(crew => {
+    ed = hire(crew.admin, "ed", "engineer")
+    replies = simulate(only: [], () => tasks.map_index(2, i => {
+      if i == 0 {
+        return crew.engineer.put("/parts/bumper", design("nose", 10, ["floor", "wing"])).status()
+      }
+
+      ed.put("/parts/bumper", design("nose", 12, ["floor"])).status()
+    }))
+
+    expect replies == [200, 200] or replies == [200, 403]
+    expect ed.get("/parts").json_at("parts.0.covers") == `["floor","wing"]`
+  })
+}
+
 // ## Limits
 
 // test/run.stet shows that each of these is accepted at its limit.

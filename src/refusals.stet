@@ -9,6 +9,10 @@ pub fn conflict(take code: error.Sentence, message: Literal, names: [(Text, Text
   error.with_sentence(error.conflict(code: code), message, names)
 }
 
+pub fn needs_mechanic(message: Literal, names: [(Text, Text)]) -> Error {
+  error.with_sentence(error.forbidden(code: "needs_mechanic"), message, names)
+}
+
 pub fn unbuildable(cause: Unbuildable) -> Error {
   conflict(
     "unbuildable",

@@ -11,23 +11,50 @@ pub fn uncovered_part(before: State, after: State, corrected: Str) -> Text? {
     }
   }
 
+  claim if after.catalog.differs_only_at(before.catalog, corrected)
+      and after.catalog.has(corrected) {
+    (result is none) == keeps_covers(before, after)
+  }
+
   was = before.catalog.get(corrected) else return none
   now = after.catalog.get(corrected) else return none
   for slot in was.covers {
     if now.covers.has(slot) { continue }
-    for inner in before.catalog.all_with_key(it => it.slot, slot).keys() {
-      if not after.is_over(corrected, inner) { return inner }
+    if left_bare(before, after, corrected, slot) is some(inner) { return inner }
+  }
+
+  if now.slot != was.slot and loses_cover(before, after, corrected) { return corrected }
+  none
+}
+
+// Returns a part that went in this slot, and that `outer` doesn't cover afterward.
+fn left_bare(before: State, after: State, outer: Str, slot: Name) -> Text? {
+  claim if result is some(inner) {
+    before.catalog.row(inner)?.slot == slot and not after.covers(outer, inner)
+  } else {
+    every inner: Text {
+      if before.catalog.row(inner)?.slot == slot { after.covers(outer, inner) }
     }
   }
 
-  if now.slot == was.slot { return none }
-  for outer in before.catalog.all() {
-    if outer.value().covers.has(was.slot) and not after.is_over(outer.key(), corrected) {
-      return corrected
-    }
+  for inner in before.catalog.all_with_key(it => it.slot, slot).keys() {
+    if not after.is_over(outer, inner) { return inner }
   }
 
   none
+}
+
+fn loses_cover(before: State, after: State, inner: Str) -> Bool {
+  claim result == any outer: Text {
+    before.covers(outer, inner) and not after.covers(outer, inner)
+  }
+
+  was = before.catalog.get(inner) else return false
+  for outer in before.catalog.all() {
+    if outer.value().covers.has(was.slot) and not after.is_over(outer.key(), inner) { return true }
+  }
+
+  false
 }
 
 fn State.is_over(self, outer: Str, inner: Str) -> Bool {
