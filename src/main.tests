@@ -3,7 +3,7 @@ import json
 import tasks
 import server/access_test { Customer }
 import server/request_search
-import server/scenarios { Reply, TestClient, anonymous, as_user, kill, start }
+import server/scenarios { Reply, TestClient, anonymous, as_user, kill, start, wait }
 import ./parts { Name, Part }
 import ./samples { shortest_times, SmallMinutes }
 
@@ -263,6 +263,66 @@ test "people change their own password, and log out" {
     admin = as_user("admin").with_login(try_log_in("admin", "a better password"))
     expect admin.post("/logout", "").status() == 204
     expect admin.get("/crew").status() == 401
+  })
+}
+
+fn password_change(old_password: Str, new_password: Str) -> Text {
+  json.object().put("old_password", old_password).put("new_password", new_password).finish()
+}
+
+test "no password or token reaches the log, from a call that's accepted or refused" {
+  with_server(() => {
+    (first, wrong, second) = ("first marked phrase", "wrong marked phrase", "second marked phrase")
+    admin_login = try_log_in("admin", "admin password")
+    admin = as_user("admin").with_login(admin_login)
+    person =
+      json.object().put("name", "ida").put("password", first).put("roles", ["engineer"]).finish()
+    id = admin.post("/crew", person).text_at("id")
+    expect try_log_in("ida", wrong).status() == 401
+    login = try_log_in("ida", first)
+    ida = as_user("ida").with_login(login)
+
+    // Refusals are what's most often logged. The last has a password typed in place of a name.
+    expect admin.post("/crew", person).status() == 409
+    expect admin.post("/crew", person.replace("engineer", "pilot")).status() == 400
+    expect admin.post("/crew", person.replace(first, "mark3d")).status() == 400
+    expect ida.post("/crew", person).status() == 403
+    expect ida.post("/password", password_change(wrong, second)).status() == 403
+    expect try_log_in(first, "ida").status() == 401
+
+    changed = ida.post("/password", password_change(first, second))
+    renewed = as_user("ida").with_login(changed)
+    expect ida.get("/tunnel").status() == 401
+    expect renewed.post("/logout", "").status() == 204
+    expect renewed.get("/tunnel").status() == 401
+    wait(1m)
+
+    admin_token = admin_login.text_at("token")
+    (first_token, second_token) = (login.text_at("token"), changed.text_at("token"))
+    marked: List<(Str, Str)> = [
+      ("the admin's password", "admin password"),
+      ("the admin's token", admin_token),
+      ("Ida's first password", first),
+      ("a wrong password", wrong),
+      ("a short password", "mark3d"),
+      ("Ida's second password", second),
+      ("Ida's first token", first_token),
+      ("Ida's second token", second_token),
+      ("Ida's id", id),  // This is meant to be logged, and shows that the search works.
+    ]
+
+    since_startup = scenarios.Checkpoint {}
+    since_startup.check_places_reached(marked, """
+      the admin's password: nowhere
+      the admin's token: nowhere
+      Ida's first password: nowhere
+      a wrong password: nowhere
+      a short password: nowhere
+      Ida's second password: nowhere
+      Ida's first token: nowhere
+      Ida's second token: nowhere
+      Ida's id: the log
+      """)
   })
 }
 
