@@ -1,7 +1,9 @@
-// Runs the built server at the largest sizes that it accepts, on real sockets and files.
+// Runs the built server at the largest sizes that it accepts, on real sockets and files. A full
+// catalog takes too long for the gate, and is left to slow/full_catalog.sh.
 import exec
 import json { Json }
 import settings
+import tasks
 import unix
 import web
 
@@ -20,6 +22,7 @@ const max_parts = 200
 const max_covers = 20
 const max_waiting = 500
 const max_channels = 500
+const max_catalog = 100_000
 
 // Starts the server, and waits until it says that it's ready.
 fn start() -> exec.Child {
@@ -53,18 +56,43 @@ fn long_name(ending: Str) -> Text { ending.pad_start(64, 'x') }
 fn part_name(slot: Int, variant: Int) -> Text { long_name("{slot}-{variant}") }
 
 // Each part covers as many of the slots before its own as it can.
-fn describe_part(api: web.Client, slot: Int, variant: Int, fit_minutes: Int = 10_000) {
-  design = Design {
+fn design_in(slot: Int, fit_minutes: Int = 10_000) -> Design {
+  Design {
     slot: long_name("{slot}"),
     covers: List.filled_by(min(slot, max_covers), back => long_name("{slot - back - 1}")),
     fit_minutes,
     remove_minutes: 10_000,
   }
+}
 
-  _ = api.request("/parts/{part_name(slot, variant)}", web.Request {
-    method: "PUT",
-    body: :json(json.encode(design)),
-  })
+fn put_part(api: web.Client, name: Str, design: Design) {
+  _ = api.request("/parts/{name}", web.Request { method: "PUT", body: :json(json.encode(design)) })
+}
+
+fn describe_part(api: web.Client, slot: Int, variant: Int, fit_minutes: Int = 10_000) {
+  put_part(api, part_name(slot, variant), design_in(slot, fit_minutes))
+}
+
+// Fills the catalog with parts that cover both the car's outermost slot and a spare one. Then an
+// engineer moves a requested part from the one to the other, so that each cover has to be checked.
+fn move_under_every_cover(mechanic: web.Client, engineer: web.Client) {
+  spare = long_name("spare")
+  put_part(mechanic, spare, Design { ..design_in(0), slot: spare })
+  var cover = design_in(max_parts)
+  cover.covers[max_covers - 1] = spare
+  put_part(mechanic, part_name(max_parts, 0), cover)
+
+  catalog_size = settings.int("CATALOG_SIZE", 1_000, max_catalog) else 1_000
+  (senders, room) = (16, catalog_size - 2 * max_parts - 2)
+  _ = timed("fill the catalog", () => tasks.map_index(senders, first => {
+    for n in first..room by senders { put_part(engineer, part_name(max_parts, n + 1), cover) }
+  }))
+
+  moved = Design { ..design_in(max_parts - 1), slot: spare }
+  timed(
+    "move a part under every cover",
+    () => put_part(engineer, part_name(max_parts - 1, 1), moved),
+  )
 }
 
 fn new_run(variant: Int, compare_to: Text?) -> Text {
@@ -103,8 +131,14 @@ fn run_next(api: web.Client, step_count: Int, reading: Int) -> Text {
 
 fn main() {
   var server = start()
-  person = NewPerson { name: "ann", password, roles: ["engineer", "mechanic", "operator"] }
-  _ = log_in("admin").post_json<Created>("/crew", json.encode(person))
+  admin = log_in("admin")
+  for person in [
+    NewPerson { name: "ann", password, roles: ["engineer", "mechanic", "operator"] },
+    NewPerson { name: "eve", password, roles: ["engineer"] },
+  ] {
+    _ = admin.post_json<Created>("/crew", json.encode(person))
+  }
+
   api = log_in("ann")
   for slot in 0..max_parts {
     for variant in 0..2 { describe_part(api, slot, variant) }
@@ -128,6 +162,7 @@ fn main() {
   expect_conflict(api, "/runs", request)
 
   timed("correct a part that every request names", () => describe_part(api, 0, 1, 9_999))
+  move_under_every_cover(api, log_in("eve"))
   _ = timed("list runs", () => api.get("/runs?limit=200"))
   _ = timed("list parts", () => api.get("/parts?limit=200"))
   _ = timed("show the queue", () => api.get("/queue"))
