@@ -1,16 +1,7 @@
 # Notes
 
 ## Open questions
-SPEC.md is a short brief. These are the answers that the service gives until the owner says otherwise.
-
-- **How many times may a request be passed over?** Three, unless the `PASS_LIMIT` setting says otherwise. A request keeps the limit that it was made under.
-- **What does a part cover?** Slots, which are places on the car, and so whichever part is in them. A bumper that covers the floor also covers a floor panel that's designed next year.
-- **What are "the confirmed parts"?** The service's record of the car, which changes only when a mechanic confirms a step. A mechanic may confirm any step that's physically possible, even one that wasn't in the plan.
-- **Are readings private?** No. Everyone with an account sees every run, so an engineer can compare with a colleague's baseline.
-- **Can a wrong part description be corrected?** Yes, at any time, unless the car or an open request would then be impossible to build, or a covered slot would be left with no part.
-- **Should a correction that uncovers a part need a second look?** It doesn't get one. A correction replaces the whole description, so one that leaves out `covers`, or moves a part to a slot that nothing covers, lets a mechanic take that part off at once. A part's own `slot` may be any name, so a misspelled one counts as a new, uncovered slot. The alternatives are a fixed list of slots, or a mechanic's approval for such changes.
-- **How long are runs kept, and how much may one person use?** Runs are kept for ever, in memory, and nobody has a quota of their own. So one engineer can take all 500 places in the queue, keep the crew's writes waiting with corrections while it's full, or fill the memory by requesting and canceling. With 256 MB that takes about 7,000 of the largest requests. Writes then start to get 507, and only more memory cures it. The alternatives are quotas for each person, and keeping ended runs on disk or for a set time.
-- **What if someone forgets their password?** The service sends no mail, so the admin removes the account and adds it again. Their earlier runs then no longer count as their own. An admin is replaced by restarting with a new `ADMIN_NAME`, and the new one then removes them.
+There are none.
 
 ## Rules that must always hold
 1. A run is released only when the confirmed parts match its request exactly, and the car can't change while it's released.
@@ -23,21 +14,35 @@ SPEC.md is a short brief. These are the answers that the service gives until the
 8. The car, and each request that's waiting or under way, can always be built: no two parts share a slot, and none cover each other in a ring.
 9. Nobody requests a run in my name, and only I or an operator can cancel mine.
 10. Each slot that a part covers has some part in the catalog that goes in it, so misspelling or renaming a slot can't leave a cover over nothing.
+11. Nobody but a mechanic can open a slot, or make a part stop covering another.
+12. A description that's refused changes nothing: not the catalog, and not my steps.
+13. No password or token appears in the log.
 
 ## Other rules
 - The next run is the one with the shortest changeover from the car as it is. Later changeovers and wind speeds aren't considered.
+- A request may be passed over three times, unless the `PASS_LIMIT` setting says otherwise. It keeps the limit that it was made under.
 - A request is passed over when a later one starts its changeover. That still counts if the later one is then canceled.
 - A request lists the whole car, so a fitted part that it leaves out comes off.
 - A request is refused if two of its parts share a slot, or some cover each other in a ring.
-- To rename a covered slot, take it out of each part's `covers` before moving its last part, and then put the new name in.
+- A part covers slots, which are places on the car, and so whichever part is in them. A bumper that covers the floor also covers a floor panel that's designed next year.
+- Every description, new or corrected, has to give `covers`, whoever sends it. `[]` says that the part covers nothing. If it's left out or null, the answer is 400, with `field` "covers".
+- A wrong description can be corrected at any time, within rule 11, unless the car or an open request would then be impossible to build, or a covered slot would be left with no part.
+- To open a slot is to put a part, new or corrected, in a slot that no part in the catalog went in just before. So a slot that has lost its last part has to be opened again.
+- A correction uncovers a part if some part in the catalog covered it before and doesn't afterward, whether or not either is on the car, and even if another still does. Dropping a slot from `covers` can do that, and so can moving a part. Dropping a slot that no part goes in doesn't.
+- An engineer who isn't also a mechanic gets 403 `needs_mechanic` for either, but only if no other refusal applies. The message names the new slot if there is one, and otherwise a part that would be uncovered. Nothing waits for approval: a mechanic sends the description instead.
+- To rename a covered slot, a mechanic takes it out of each part's `covers` before moving its last part, and then puts the new name in.
 - At startup, the log names any saved part that covers a slot with no part. It stays that way until someone corrects it.
 - Parts are never removed from the catalog. A correction applies at once, even to a changeover in progress.
+- The confirmed parts are the service's record of the car, which changes only when a mechanic confirms a step. A mechanic may confirm any step that's physically possible, even one that wasn't in the plan.
 - A new service's car has no parts. Mechanics may confirm steps while no run is under way, which is how they record what's on it.
 - Canceling a run leaves the car as it is. An engineer can't edit a request, and a new one goes to the back of the queue.
 - A comparison run may be anyone's, at any wind speed, and needn't have been measured yet. A canceled one can't be named. If it's canceled later, there's no difference to show.
+- Readings aren't private. Everyone with an account sees every run, so an engineer can compare with a colleague's baseline.
 - Readings are final. Each is within a billion of zero, and one with more than six decimal places is refused, not rounded.
 - A wind speed is 0 to 1,000 km/h, with at most one decimal place. A step takes 1 to 10,000 whole minutes.
 - The name of a part, a slot or a channel is 1 to 64 of a-z, 0-9, - and _.
 - The quotas are 200 parts on the car or in a request, 20 covered slots for a part, 500 waiting requests, 500 channels for a run, 2,000 bytes for a note and 100,000 parts in the catalog.
+- Nobody has a quota of their own, since the admin picks the crew. Runs are kept for ever.
 - Someone may have several roles. The admin starts with none, and can't remove their own account or a later admin's.
+- The service sends no mail, so if someone forgets their password, the admin removes the account and adds it again. Their earlier runs then no longer count as their own. An admin is replaced by restarting with a new `ADMIN_NAME`, and the new one then removes them.
 - A removed engineer's runs stay, with their name, and an operator can cancel any that are open.

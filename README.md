@@ -17,6 +17,13 @@ the run, the operator records its readings, and the engineer sees them beside a 
 | `HOST`, `PORT` | 127.0.0.1, 8080 | Where it listens |
 | `HOSTS` | | The host names that it answers to, once it's deployed |
 | `DATA` | data | The folder for its data |
+| `STET_MEMORY` | the container's or the machine's | Its memory limit, such as `2G` |
+
+Runs are kept for ever, and they're all kept in memory as well as on disk. 256 MB holds about 7,000
+of the largest requests. The log warns when half of the limit is in use, and at three quarters,
+writes that add data get 507 and save nothing. Reads go on working. Canceling runs frees nothing, so
+restart with a higher `STET_MEMORY`, on a larger machine if need be, and send the writes again. A
+full disk also gives 507, and the log says which it was. In that case, make room on `DATA`'s disk.
 
 ## A first run
 
@@ -66,7 +73,7 @@ call GET /runs/$trial     # its comparison has "difference":{"drag_n":-7.400000}
 | `POST /password` | signed in | Takes `old_password` and `new_password`, and returns a new `token` |
 | `GET /crew`, `POST /crew` | admin | Lists people, or adds one with `name`, `password` and `roles` |
 | `PUT /crew/:id/roles`, `DELETE /crew/:id` | admin | Sets someone's `roles`, or removes them |
-| `PUT /parts/:name` | engineer, mechanic | Adds a part, or replaces all of its description: its `slot`, the slots that it `covers`, `fit_minutes` and `remove_minutes` |
+| `PUT /parts/:name` | engineer, mechanic | Adds a part, or replaces all of its description: its `slot`, the slots that it `covers` (`[]` for none), `fit_minutes` and `remove_minutes`. All four are required |
 | `GET /parts` | signed in | Lists the parts |
 | `POST /runs` | engineer | Requests a run: every one of its `parts`, `wind_kph`, and optionally `compare_to` and `note` |
 | `GET /runs`, `GET /runs/:id` | signed in | Shows runs, newest first, with `readings` and `comparison`. `?mine=true` lists your own |
@@ -85,6 +92,14 @@ A run's `status` goes from `queued` to `changeover`, `released` and `measured`, 
 page's `next` as `from`, until there's none. A refusal has an `error` code and a `message`. Send an
 `idempotency-key` header to make a write safe to retry.
 
+Engineers can add a part to a slot that's in use, change minutes and add covers. Only a mechanic can
+put a part in a slot that no part goes in yet, or make a part stop covering another, by dropping a
+slot from `covers` or moving the part underneath. An engineer gets 403 `needs_mechanic` for those.
+
+**The service can't see the real car,** so a wrong description that passes these rules still gives
+wrong steps. If a new bumper is described with `covers` of `[]`, the steps will pull the floor from
+under it.
+
 ## What's proved, and what's tested
 
 Proved for every route, and checked again as each change is saved, except that a count staying within
@@ -97,6 +112,8 @@ and that only this service has written the data.
 - The parts on the car, and those of each open request, are in the catalog and fit together, even
   after a correction: no two share a slot, and none cover each other in a ring.
 - No change leaves a part covering a slot that no part in the catalog goes in.
+- Only a mechanic puts a part in a slot that no part went in just before. After anyone else's change,
+  each part in the catalog still covers every part that it did.
 - A request joins the back of the queue when it's made, and never again. It keeps its place and its
   limit, and its count goes up by one just when a later run starts. So however long it waits, no
   more later runs start than its limit allows.
@@ -110,6 +127,8 @@ and that only this service has written the data.
 Proved of single functions, for the calls that don't panic. That the routes feed them the right
 values and send their answers is only tested.
 - A set of parts is refused just when two share a slot, or some cover each other in a ring.
+- A correction is found to uncover a part just when some part stops covering another, and the part
+  that's named is one that loses a cover.
 - Each step of a plan is possible when its turn comes, the plan ends with exactly the wanted parts,
   and a wanted part comes off only if it's in the way of another step.
 - A plan's minutes are the sum of its steps' minutes, and no other steps get there sooner.
@@ -130,9 +149,14 @@ Only tested:
   corrections, cancellations and restarts, are compared with a model that tries every sequence of steps.
 - That a run shows its sender's name and the right status apart from `released`, and that a refusal
   of a set of parts names one that's at fault.
+- That a description has to give every field, that `needs_mechanic` comes after the other refusals,
+  and that a refused description changes nothing.
+- That no password or token reaches the log. The compiler also lets no module but src/main.stet
+  write to the log, though that limit doesn't cover the server library's lines or standard output.
 - That no request causes a panic.
 - Signing in, and who may read and manage accounts.
 - Callers who act at the same time, and crashes, power cuts and retries.
 - The quotas, and the largest sizes. With 500 requests of 200 parts waiting, choosing the next run
   takes 0.4 to 2 s, depending on the machine. Correcting a part that they all name takes about as
-  long. Other writes wait for both.
+  long. When an engineer moves a part to another slot, the whole catalog is read, which adds 0.6 s
+  at 100,000 parts (slow/full_catalog.sh). Other writes wait for all of these.
