@@ -8,8 +8,8 @@ There are none.
 2. No step removes a part while another still covers it, or fits a part under another or into a slot that's taken.
 3. Following the steps that I'm given leaves the car exactly as the request asks.
 4. My request is passed over no more than the set number of times, and is never lost. It keeps its place in the queue, its limit and its count until it starts or is canceled.
-5. Readings belong to the run that was released, and nothing changes my request or its readings afterward.
-6. The difference that I'm shown is my reading minus that of the run I named.
+5. Each of my speeds gets readings once at most, and only while my run is released with exactly my parts. Nothing changes or loses my request or its readings afterward.
+6. The difference that I'm shown is my reading minus that of the run I named. A point's is at that same speed, and never at another.
 7. Only a mechanic confirms steps and releases a run, and only an operator records readings or takes a release back.
 8. The car, and each request that's waiting or under way, can always be built: no two parts share a slot, and none cover each other in a ring.
 9. Nobody requests a run in my name, and only I or an operator can cancel mine.
@@ -17,12 +17,17 @@ There are none.
 11. Nobody but a mechanic can open a slot, or make a part stop covering another.
 12. A description that's refused changes nothing: not the catalog, and not my steps.
 13. No password or token appears in the log.
+14. My run is `measured` just when every speed that I asked for has readings.
 
 ## Other rules
 - The next run is the one with the shortest changeover from the car as it is. Later changeovers and wind speeds aren't considered.
 - A request may be passed over three times, unless the `PASS_LIMIT` setting says otherwise. It keeps the limit that it was made under.
 - A request is passed over when a later one starts its changeover. That still counts if the later one is then canceled.
 - A request lists the whole car, so a fitted part that it leaves out comes off.
+- A request gives either `wind_kph` or `sweep_kph`, a list of 2 to 20 different speeds. 140 and 140.0 are the same speed, and a null counts as left out. Both fields, neither or a bad list gets 400, whoever sends it. Its `field` is "wind_kph" for neither, and otherwise points into "sweep_kph".
+- A sweep takes one place in the queue, has one changeover, and counts as one pass.
+- The operator records one speed at a time, in any order. A sweep's readings have to give `wind_kph`, and a single-speed run's may. A speed that's left out or wasn't requested gets 400, with `field` "wind_kph", and one that has readings gets 409 `already_measured`, but only if no other refusal applies. A value that can't be a wind speed at all, such as 1000.1, gets its 400 first, like any other malformed body.
+- Handing the car back or canceling keeps the readings so far. Once a sweep has been handed back, its engineer can cancel it, as in any other changeover.
 - A request is refused if two of its parts share a slot, or some cover each other in a ring.
 - A part covers slots, which are places on the car, and so whichever part is in them. A bumper that covers the floor also covers a floor panel that's designed next year.
 - Every description, new or corrected, has to give `covers`, whoever sends it. `[]` says that the part covers nothing. If it's left out or null, the answer is 400, with `field` "covers".
@@ -36,12 +41,17 @@ There are none.
 - The confirmed parts are the service's record of the car, which changes only when a mechanic confirms a step. A mechanic may confirm any step that's physically possible, even one that wasn't in the plan.
 - A new service's car has no parts. Mechanics may confirm steps while no run is under way, which is how they record what's on it.
 - Canceling a run leaves the car as it is. An engineer can't edit a request, and a new one goes to the back of the queue.
-- A comparison run may be anyone's, at any wind speed, and needn't have been measured yet. A canceled one can't be named. If it's canceled later, there's no difference to show.
+- A comparison run may be anyone's, and needn't have been measured yet. A canceled one can be named only if it has some readings, and then only its speeds with readings count.
+- If either run is a sweep, they have to share a speed, or the request gets 409 `no_shared_speed`. That comes after every other refusal, including `queue_full`. If the named run is canceled later, the request stands, and speeds that it never measured have no difference.
+- A point has a `difference` as soon as both runs have readings at its speed, even if either is unfinished or canceled.
+- `comparison.difference` is only for a single-speed run. Against another single-speed run it's there even if their speeds differ, and against a sweep it's the point's.
+- `comparison.wind_kph` is there only if the named run asked for a single speed. A sweep that was cut short after one speed is still a sweep.
+- A run that was saved before there were sweeps has one point, whose `measured_at` is its `ended_at` if it was measured.
 - Readings aren't private. Everyone with an account sees every run, so an engineer can compare with a colleague's baseline.
 - Readings are final. Each is within a billion of zero, and one with more than six decimal places is refused, not rounded.
 - A wind speed is 0 to 1,000 km/h, with at most one decimal place. A step takes 1 to 10,000 whole minutes.
 - The name of a part, a slot or a channel is 1 to 64 of a-z, 0-9, - and _.
-- The quotas are 200 parts on the car or in a request, 20 covered slots for a part, 500 waiting requests, 500 channels for a run, 2,000 bytes for a note and 100,000 parts in the catalog.
+- The quotas are 200 parts on the car or in a request, 20 covered slots for a part, 500 waiting requests, 500 channels for each speed of a run, 2,000 bytes for a note and 100,000 parts in the catalog.
 - Nobody has a quota of their own, since the admin picks the crew. Runs are kept for ever.
 - Someone may have several roles. The admin starts with none, and can't remove their own account or a later admin's.
 - The service sends no mail, so if someone forgets their password, the admin removes the account and adds it again. Their earlier runs then no longer count as their own. An admin is replaced by restarting with a new `ADMIN_NAME`, and the new one then removes them.
