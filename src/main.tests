@@ -539,6 +539,9 @@ test "the operator records a released run's readings once, which frees the tunne
     shown = crew.engineer.get("/runs/{run}")
     expect shown.text_at("status") == "measured"
     expect shown.json_at("readings") == `{"drag_n":312.500000,"lift_n":-120.000000}`
+    expect shown.int_at("points.size") == 1 and shown.json_at("points.0.wind_kph") == "140.0"
+    expect shown.json_at("points.0.readings") == shown.json_at("readings")
+    expect shown.text_at("points.0.measured_at") == shown.text_at("ended_at")
     expect crew.next().text_at("run.id") == other
   })
 }
@@ -579,6 +582,43 @@ test "the difference appears once both runs are measured, even if the baseline g
 
     expect crew.engineer.post("/runs", new_comparison([], "unknown")).text_at("field")
       == "compare_to"
+  })
+}
+
+// ## Older data
+
+// The last build without sweeps wrote these files. Ann has made five requests.
+const before_sweeps: [(Str, [u8])] = embed "before_sweeps/"
+
+test "a run that was saved before there were sweeps is shown as one point" {
+  // A scene hashes passwords its own way, so it needs new accounts.
+  variables = ["DATA=.", "ADMIN_NAME=ada", "ADMIN_PASSWORD=ada password"]
+  scenarios.run(main, settings: variables, files: before_sweeps, () => {
+    olga = hire(log_in("ada"), "olga", "operator")
+    listed = olga.get("/runs")
+    expect List.filled_by(5, at => listed.text_at("runs.{at}.status"))
+      == ["queued", "released", "canceled", "measured", "measured"]
+    for at, speed in ["180.0", "140.0", "120.0"] {
+      expect listed.json_at("runs.{at}.wind_kph") == speed
+      expect listed.json_at("runs.{at}.points") == "[\{\"wind_kph\":{speed}}]"
+    }
+
+    slower = olga.get("/runs/{listed.text_at("runs.3.id")}")
+    expect slower.text_at("engineer") == "ann" and slower.text_at("note") == "slower"
+    expect slower.json_at("readings") == `{"drag":150.500000,"lift":2.000000}`
+    expect slower.json_at("comparison.difference") == `{"drag":-149.500000}`
+    expect slower.text_at("ended_at") == "2027-01-07T19:16:54.727Z"
+    expect slower.int_at("points.size") == 1 and slower.json_at("points.0.wind_kph") == "100.5"
+    expect slower.json_at("points.0.readings") == slower.json_at("readings")
+    expect slower.text_at("points.0.measured_at") == slower.text_at("ended_at")
+
+    // The released run goes on, and is compared with one of the old ones.
+    run = listed.text_at("runs.1.id")
+    expect olga.post("/runs/{run}/readings", `{"readings":{"drag":290}}`).status() == 200
+    kill()
+    start([])
+    expect olga.get("/runs/{run}").json_at("comparison.difference") == `{"drag":-10.000000}`
+    expect olga.get("/runs").json_at("runs.3") == listed.json_at("runs.3")
   })
 }
 

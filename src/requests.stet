@@ -45,7 +45,7 @@ fn request_run(caller: SignedIn<Text>, request: Request, new: NewRun) -> Respons
       engineer: tx.members.get(tx.user_id)?.name else panic("an engineer has an account"),
       requested_at: tx.now,
       parts: new.parts,
-      wind_kph: new.wind_kph,
+      speeds: [new.wind_kph],
       note: new.note,
       compare_to: new.compare_to,
     }
@@ -97,7 +97,7 @@ type Status = queued | changeover | released | measured | canceled
 fn status(state: State, id: Str) -> Status {
   if state.outcomes.get(id) is some(outcome) {
     return match outcome.ending {
-      :measured(_) => :measured
+      :measured => :measured
       :canceled => :canceled
     }
   }
@@ -106,12 +106,17 @@ fn status(state: State, id: Str) -> Status {
   if state.tunnel.is_released() { :released } else { :changeover }
 }
 
-// `difference` is there once both runs have been measured.
-data Comparison { run: Text, status: Status, wind_kph: WindSpeed, difference: Map<Name, Amount>? }
+// Returns a single-speed run's readings.
+fn only_readings(state: State, id: Str, run: Run) -> Readings? {
+  state.measurement(id, try run.single_speed())?.readings
+}
 
-fn compare(state: State, id: Str, other_id: Str) -> Comparison {
+// `difference` is there once both runs have been measured.
+data Comparison { run: Text, status: Status, wind_kph: WindSpeed?, difference: Map<Name, Amount>? }
+
+fn compare(state: State, id: Str, run: Run, other_id: Str) -> Comparison {
   other = state.runs.get(other_id) else panic("a run is never removed")
-  difference = match (state.readings(id), state.readings(other_id)) {
+  difference = match (only_readings(state, id, run), only_readings(state, other_id, other)) {
     (some(own), some(base)) => some(readings.difference(own, base))
     else => none
   }
@@ -119,26 +124,35 @@ fn compare(state: State, id: Str, other_id: Str) -> Comparison {
   Comparison {
     run: other_id,
     status: status(state, other_id),
-    wind_kph: other.wind_kph,
+    wind_kph: other.single_speed(),
     difference,
   }
 }
 
+data Point { wind_kph: WindSpeed, readings: Readings?, measured_at: Moment? }
+
+fn point(state: State, id: Str, speed: WindSpeed) -> Point {
+  own = state.measurement(id, speed)
+  Point { wind_kph: speed, readings: own?.readings, measured_at: own?.at }
+}
+
+// A sweep has `wind_kph` and `readings` only in its points.
 pub data RunView is Json {
   id: Text,
   status: Status,
   engineer: Text,
   requested_at: Moment,
   parts: List<Name>,
-  wind_kph: WindSpeed,
+  wind_kph: WindSpeed?,
   note: Text,
   ended_at: Moment?,
   readings: Readings?,
+  points: List<Point>,
   comparison: Comparison?,
 }
 
 pub fn view(state: State, id: Str, run: Run) -> RunView {
-  claim result.id == id and result.parts == run.parts and result.wind_kph == run.wind_kph
+  claim result.id == id and result.parts == run.parts and result.wind_kph == run.single_speed()
   claim result.readings == measured(state, id)
 
   // An operator starts the wind on seeing this, so the car has to be ready for that very run.
@@ -166,16 +180,17 @@ pub fn view(state: State, id: Str, run: Run) -> RunView {
     engineer: run.engineer,
     requested_at: run.requested_at,
     parts: run.parts,
-    wind_kph: run.wind_kph,
+    wind_kph: run.single_speed(),
     note: run.note,
     ended_at: state.outcomes.get(id)?.at,
-    readings: state.readings(id),
-    comparison: run.compare_to.map(other_id => compare(state, id, other_id)),
+    readings: only_readings(state, id, run),
+    points: run.speeds.map(speed => point(state, id, speed)),
+    comparison: run.compare_to.map(other_id => compare(state, id, run, other_id)),
   }
 }
 
 spec fn measured(state: State, id: Str) -> Readings? {
-  if state.outcomes.row(id)?.ending is some(:measured(values)) { values } else { none }
+  state.measurement(id, try state.runs.row(id)?.single_speed())?.readings
 }
 
 fn show_run(_: SignedIn<Text>, request: Request, id: Str) -> RunView {

@@ -1,5 +1,5 @@
 // The stored data, and the rules that every change to it has to follow.
-part buildable, known_slots, pass_limit, uncovering
+part buildable, known_slots, measuring, pass_limit, uncovering
 
 import json { Json }
 import server/http
@@ -8,8 +8,7 @@ import server/store
 import ./configuration { can_be_built, Configuration, Group, is_ring }
 import ./parts { Design, Name, Part }
 import ./queue { Place, Queue }
-import ./readings { Readings }
-import ./runs { Outcome, Run }
+import ./runs { Measurement, Outcome, Run, WindSpeed }
 import ./tunnel { Tunnel }
 
 pub type Role = engineer | mechanic | operator
@@ -37,6 +36,8 @@ pub type State {
   pub catalog: store.Table<Text, Design, store.InMemory, CatalogIndexes> = store.Table(),
   pub runs: store.Table<Text, Run, store.InMemory, RunIndexes> = store.Table(),  // by id
   pub outcomes: store.Table<Text, Outcome> = store.Table(),  // by run id, once it has ended
+  // by run id and speed
+  pub measurements: store.Table<(Text, WindSpeed), Measurement> = store.Table(),
   pub queue: Queue = Queue(),
   pub tunnel: Tunnel = Tunnel(),
 }
@@ -83,10 +84,6 @@ pub fn State.open_run_ids(self) -> List<Text> {
   ids
 }
 
-pub fn State.readings(self, run_id: Str) -> Readings? {
-  if @outcomes.get(run_id)?.ending is some(:measured(readings)) { readings } else { none }
-}
-
 pub State is saved_state.Stored {
   keeps_members = true
 
@@ -94,7 +91,7 @@ pub State is saved_state.Stored {
   // route, including any that's added later.
   fn rules(before: State, after: State, edit tx: Tx) {
     // A new table won't compile until it's listed here.
-    State { roles, catalog, runs, outcomes, queue, tunnel } = after
+    State { roles, catalog, runs, outcomes, measurements, queue, tunnel } = after
 
     only_admin = roles.all_changes(before.roles, (_, _, _) => tx.role >= admin_role)
     kept_only_admin = tx.keeps_rule("only an admin gives out roles", only_admin)
@@ -104,11 +101,20 @@ pub State is saved_state.Stored {
     kept_parts_stay = tx.keeps_rule("a part is never removed from the catalog", parts_stay)
     proved require kept_parts_stay
 
-    // ## Outcomes
+    // ## Outcomes and readings
 
     outcomes_stay = outcomes.all_old_rows(before.outcomes, _ => false)
     kept_outcomes_stay = tx.keeps_rule("an outcome is never changed or removed", outcomes_stay)
     proved require kept_outcomes_stay
+
+    readings_stay = measurements.all_old_rows(before.measurements, _ => false)
+    kept_readings_stay = tx.keeps_rule("readings are never changed or removed", readings_stay)
+    proved require kept_readings_stay
+
+    none_old =
+      outcomes.all_changes(before.outcomes, (_, _, outcome) => outcome?.old_readings is none)
+    kept_none_old = tx.keeps_rule("new readings aren't saved in an outcome", none_old)
+    proved require kept_none_old
 
     released_run = if before.tunnel.job is some(job) and job.is_released {
       some(job.run)
@@ -117,13 +123,29 @@ pub State is saved_state.Stored {
     }
 
     is_operator = before.has_role(tx.user_id, :operator)
-    was_released = outcomes.all_changes(before.outcomes, (id, _, outcome) => {
-      outcome?.ending is not some(:measured(_)) or (is_operator and released_run == id)
+    was_released = measurements.all_changes(before.measurements, ((id, _), _, _) => {
+      is_operator and released_run == id
     })
 
     kept_was_released =
       tx.keeps_rule("readings come from an operator, for the run that's released", was_released)
     proved require kept_was_released
+
+    as_requested = measurements.all_changes(before.measurements, ((id, speed), _, _) => {
+      before.is_set_up_for(id, speed)
+    })
+
+    tx.guard_rule("readings are for a requested speed, with the requested parts", as_requested)
+
+    endings_match = outcomes.all_changes(
+      before.outcomes,
+      (id, _, _) => after.ending_matches_readings(id),
+    )
+      and measurements.all_changes(
+        before.measurements,
+        ((id, _), _, _) => after.ending_matches_readings(id),
+      )
+    tx.guard_rule("a run is measured just when each of its speeds has readings", endings_match)
 
     // ## Requests
 

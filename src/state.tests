@@ -1,5 +1,7 @@
 // These tests break each rule in `State.rules` on purpose. The routes never do, so nothing else
 // would notice if a rule were weakened or removed.
+import ./readings { Reading, Readings }
+import ./runs { Speeds }
 import ./samples { bumper, floor_a, floor_b, wing }
 
 // Returns the name of the rule that `user_id` breaks by making this edit.
@@ -117,13 +119,19 @@ test "a cover that was saved with an unknown slot can be mended, and holds up no
     is none
 }
 
-fn add_run(edit state: State, id: Str, parts: List<Name>, compare_to: Text? = none) {
+fn add_run(
+  edit state: State,
+  id: Str,
+  parts: List<Name>,
+  compare_to: Text? = none,
+  speeds: Speeds = [140],
+) {
   run = Run {
     engineer_id: "eve",
     engineer: "eve",
     requested_at: Moment.epoch(),
     parts,
-    wind_kph: 140,
+    speeds,
     note: "",
     compare_to,
   }
@@ -281,15 +289,15 @@ test "a run that starts leaves the queue" {
 }
 
 // The run "first" is in the tunnel, and asks for `requested`. Its job has the car's parts.
-fn with_job(requested: List<Name> = ["floor-a", "bumper"]) -> State {
+fn with_job(requested: List<Name> = ["floor-a", "bumper"], speeds: Speeds = [140]) -> State {
   var state = with_car()
-  add_run(edit state, "first", requested)
+  add_run(edit state, "first", requested, speeds: speeds)
   state.tunnel.start(state.queue.take_next([0]).run, ["floor-a", "bumper"])
   state
 }
 
-fn with_released_job() -> State {
-  var state = with_job()
+fn with_released_job(speeds: Speeds = [140]) -> State {
+  var state = with_job(speeds: speeds)
   expect state.tunnel.release()
   state
 }
@@ -311,9 +319,20 @@ test "the car doesn't change while a run is released" {
   expect broken == "the car doesn't change while a run is released"
 }
 
-fn measure(edit state: State, id: Str, drag: readings.Reading = 300) {
-  ending = runs.Ending.measured(Map.of_pairs([(Name("drag"), drag)]))
-  state.outcomes.put(id, Outcome { ending, at: Moment.epoch() })
+fn drag_of(drag: Reading) -> Readings { Map.of_pairs([(Name("drag"), drag)]) }
+
+fn record(edit state: State, id: Str, speed: WindSpeed, drag: Reading = 300) {
+  state.measurements.put((id, speed), Measurement { readings: drag_of(drag), at: Moment.epoch() })
+}
+
+// Records the readings at 140 km/h, and ends the run.
+fn measure(edit state: State, id: Str) {
+  record(edit state, id, 140)
+  end_as_measured(edit state, id)
+}
+
+fn end_as_measured(edit state: State, id: Str, old_readings: Readings? = none) {
+  state.outcomes.put(id, Outcome { ending: :measured, at: Moment.epoch(), old_readings })
   state.tunnel.end_job()
 }
 
@@ -328,8 +347,56 @@ test "readings come from an operator, for the run that's released" {
 test "an outcome is never changed or removed" {
   var before = with_released_job()
   measure(edit before, "first")
-  expect broken_rule(before, "olga", state => measure(edit state, "first", 290))
-    == "an outcome is never changed or removed"
+  rule = "an outcome is never changed or removed"
+  expect broken_rule(before, "olga", state => cancel(edit state, "first")) == rule
+  expect broken_rule(before, "olga", state => state.outcomes.remove("first")) == rule
+}
+
+test "readings are never changed or removed, before or after their run ends" {
+  rule = "readings are never changed or removed"
+  var before = with_released_job([100, 140])
+  record(edit before, "first", 100)
+  if each(false, true) { measure(edit before, "first") }
+  expect broken_rule(before, "olga", state => record(edit state, "first", 100, 290)) == rule
+  expect broken_rule(before, "olga", state => state.measurements.remove(("first", 100))) == rule
+}
+
+test "new readings aren't saved in an outcome" {
+  broken = broken_rule(with_released_job(), "olga", state => {
+    record(edit state, "first", 140)
+    end_as_measured(edit state, "first", drag_of(290))
+  })
+
+  expect broken == "new readings aren't saved in an outcome"
+}
+
+test "readings are for a requested speed, with the requested parts" {
+  rule = "readings are for a requested speed, with the requested parts"
+  before = with_released_job([100, 140])
+  expect broken_rule(before, "olga", state => record(edit state, "first", 100)) is none
+  expect broken_rule(before, "olga", state => record(edit state, "first", 120)) == rule
+
+  var wrong_car = with_job(["floor-a"])
+  expect wrong_car.tunnel.release()
+  expect broken_rule(wrong_car, "olga", state => measure(edit state, "first")) == rule
+}
+
+test "a run is measured just when each of its speeds has readings" {
+  rule = "a run is measured just when each of its speeds has readings"
+  var before = with_released_job([100, 140])
+  expect broken_rule(before, "olga", state => measure(edit state, "first")) == rule
+
+  record(edit before, "first", 100)
+  expect broken_rule(before, "olga", state => measure(edit state, "first")) is none
+  expect broken_rule(before, "olga", state => cancel(edit state, "first")) is none
+  expect broken_rule(before, "olga", state => end_as_measured(edit state, "first")) == rule
+  expect broken_rule(before, "olga", state => record(edit state, "first", 140)) == rule
+  broken = broken_rule(before, "olga", state => {
+    record(edit state, "first", 140)
+    cancel(edit state, "first")
+  })
+
+  expect broken == rule
 }
 
 test "a request is open until it's measured or canceled, and no longer" {

@@ -10,7 +10,7 @@ import ./parts { Design, max_fitted, Name }
 import ./readings { Readings }
 import ./refusals { conflict }
 import ./requests { RunView }
-import ./runs { Outcome }
+import ./runs { Measurement, Outcome }
 import ./state { database, scans_queue, State }
 
 pub fn add_routes(edit router: http.Router<Text>) {
@@ -206,7 +206,12 @@ fn record_readings(
     access.permit(state, tx, :record_readings)
     check_released(state, id)
     run = state.open_run(id)
-    state.outcomes.insert(id, Outcome { ending: :measured(new.readings), at: tx.now })
+    state.measurements.insert((id, run.speeds[0]), Measurement {
+      readings: new.readings,
+      at: tx.now,
+    })
+
+    state.outcomes.insert(id, Outcome { ending: :measured, at: tx.now })
     state.tunnel.end_job()
     http.json_of(200, requests.view(state, id, run))
   })
