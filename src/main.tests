@@ -105,8 +105,9 @@ fn Crew.record(self, run: Str, readings: Str = `{"drag_n":300}`) -> Reply {
 }
 
 // Starts the next run, follows its steps and releases it. Returns its id.
-fn Crew.prepare_next(self) -> Text {
-  tunnel = @next()
+fn Crew.prepare_next(self) -> Text { @finish_changeover(@next()) }
+
+fn Crew.finish_changeover(self, tunnel: Reply) -> Text {
   for at in 0..tunnel.int_at("steps.size") {
     expect @mechanic.post("/tunnel/steps", tunnel.json_at("steps.{at}")).status() == 200
   }
@@ -582,6 +583,193 @@ test "the difference appears once both runs are measured, even if the baseline g
 
     expect crew.engineer.post("/runs", new_comparison([], "unknown")).text_at("field")
       == "compare_to"
+  })
+}
+
+// ## Sweeps
+
+const car_a: List<Text> = ["floor-a", "bumper"]
+const car_b: List<Text> = ["floor-b", "bumper"]
+
+// Car A is fitted, each step takes 5 minutes, and a request may be passed over once.
+fn with_two_cars(scene: fn(Crew)) {
+  scenarios.run(main, settings: admin_settings + ["PASS_LIMIT=1"], () => {
+    crew = hire_crew()
+    for (name, body) in [
+      ("floor-a", design("floor", 5)),
+      ("floor-b", design("floor", 5)),
+      ("bumper", design("nose", 5, ["floor"])),
+    ] {
+      expect crew.mechanic.put("/parts/{name}", body).status() == 201
+    }
+
+    crew.fit_all(car_a)
+    scene(crew)
+  })
+}
+
+// `speeds` is a part of the body, as in `"wind_kph":140`.
+fn Crew.request_at(self, parts: List<Text>, speeds: Str, other: Text? = none) -> Reply {
+  compared = if other is some(id) { ",\"compare_to\":\"{id}\"" } else { "" }
+  @engineer.post("/runs", "\{\"parts\":{json.encode(parts)},{speeds}{compared}}")
+}
+
+fn Crew.record_at(self, run: Str, speed: Str, readings: Str = `{"drag":300}`) -> Reply {
+  @operator.post("/runs/{run}/readings", "\{\"wind_kph\":{speed},\"readings\":{readings}}")
+}
+
+fn Crew.show(self, run: Str) -> Reply { @engineer.get("/runs/{run}") }
+
+fn Crew.speeds_left(self) -> Text { @operator.get("/tunnel").json_at("speeds_left") }
+
+// As `prepare_next`, but it also checks the changeover's minutes.
+fn Crew.expect_start(self, run: Str, minutes: Int) {
+  tunnel = @next()
+  expect tunnel.text_at("run.id") == run and tunnel.int_at("minutes") == minutes
+  expect @finish_changeover(tunnel) == run
+}
+
+// The status and the field, as in "400 wind_kph".
+fn bad_input(reply: Reply) -> Text { "{reply.status()} {reply.text_at("field")}" }
+
+// The names of a JSON object's fields, so that a test sees any that's null or shouldn't be there.
+fn fields_of(object: Str) -> Text {
+  json.decode<Map<Text, json.RawJson>>(object).keys().join(" ")
+}
+
+fn sweep_of(count: Int) -> Text { "\"sweep_kph\":{json.encode(List.filled_by(count, n => n))}" }
+
+test "a request has one speed, or a sweep of 2 to 20 different ones" {
+  with_two_cars(crew => {
+    for (speeds, field) in [
+      (`"sweep_kph":[]`, "sweep_kph"),
+      (`"sweep_kph":[140]`, "sweep_kph"),
+      (`"sweep_kph":[140,140.0]`, "sweep_kph"),
+      (`"sweep_kph":[140,100,1.4e2]`, "sweep_kph"),
+      (`"sweep_kph":[100,1000.1]`, "sweep_kph[1]"),
+      (`"sweep_kph":[140.05,100]`, "sweep_kph[0]"),
+      (sweep_of(21), "sweep_kph"),
+      (`"sweep_kph":[100,140],"wind_kph":140`, "sweep_kph"),
+      (`"note":"no speed"`, "wind_kph"),
+      (`"sweep_kph":null,"wind_kph":null`, "wind_kph"),
+    ] {
+      expect bad_input(crew.request_at(car_a, speeds)) == "400 {field}"
+    }
+
+    expect bad_input(crew.mechanic.post("/runs", `{"parts":[]}`)) == "400 wind_kph"
+    expect crew.engineer.get("/queue").int_at("waiting.size") == 0
+
+    expect crew.request_at(car_a, sweep_of(20)).int_at("points.size") == 20
+    sweep = crew.request_at(car_a, `"sweep_kph":[1000,0],"wind_kph":null`)
+    expect sweep.json_at("points") == `[{"wind_kph":1000.0},{"wind_kph":0.0}]`
+    expect fields_of(sweep.body) == "id status engineer requested_at parts note points"
+    expect crew.next().json_at("run") == crew.engineer.get("/runs").json_at("runs.1")
+  })
+}
+
+// Measures a sweep of car A ahead of a single-speed run of car B, and returns their ids.
+fn Crew.sweep_ahead_of_solo(self) -> (Text, Text) {
+  solo = @request_at(car_b, `"wind_kph":140`).text_at("id")
+  base = @request_at(car_a, `"sweep_kph":[100,140,180]`).text_at("id")
+  expect @engineer.get("/queue").int_at("waiting.size") == 2
+  @expect_start(base, 0)
+  expect @speeds_left() == "[100.0,140.0,180.0]"
+  expect @record_at(base, "140").text_at("status") == "released"
+  expect @speeds_left() == "[100.0,180.0]"
+  expect refusal(@step("remove", "bumper")) == "409 released"
+  expect refusal(@next()) == "409 tunnel_busy"
+
+  // Readings that are refused.
+  first_point = @show(base).json_at("points.1")
+  expect bad_input(@record(base)) == "400 wind_kph"
+  expect bad_input(@record_at(base, "120")) == "400 wind_kph"
+  expect refusal(@record_at(base, "140.0", `{"drag":999}`)) == "409 already_measured"
+  expect @show(base).json_at("points.1.readings") == `{"drag":300.000000}`
+  expect refusal(@engineer.post("/runs/{base}/readings", `{"wind_kph":120,"readings":{"drag":1}}`))
+    == "403 wrong_role"
+
+  // The car goes back to the mechanics.
+  expect @operator.delete("/runs/{base}/release").json_at("speeds_left") == "[100.0,180.0]"
+  expect @step("remove", "bumper").status() == 200
+  for speed in ["100", "120", "140", "null"] {
+    expect refusal(@record_at(base, speed)) == "409 not_released"
+  }
+
+  expect refusal(@release(base)) == "409 parts_differ"
+  kill()
+  start([])
+  expect @show(base).text_at("status") == "changeover"
+  expect @show(base).json_at("points.1") == first_point
+
+  @fit_all(["bumper"])
+  expect @release(base).status() == 200
+  expect @record_at(base, "180", `{"drag":500}`).text_at("status") == "released"
+  expect bad_input(@record(base)) == "400 wind_kph"
+  wait(1m)
+  measured = @record_at(base, "100", `{"drag":150,"lift":20}`)
+  expect measured.text_at("status") == "measured"
+  expect fields_of(measured.body) == "id status engineer requested_at parts note ended_at points"
+  expect measured.json_at("points.0.wind_kph") == "100.0"
+  expect measured.json_at("points.0.readings") == `{"drag":150.000000,"lift":20.000000}`
+  expect measured.text_at("points.0.measured_at") == measured.text_at("ended_at")
+  expect measured.json_at("points.1") == first_point
+  expect measured.json_at("points.2.wind_kph") == "180.0"
+  expect measured.json_at("points.2.readings") == `{"drag":500.000000}`
+  expect measured.text_at("points.2.measured_at") < measured.text_at("ended_at")
+
+  expect @operator.get("/tunnel").json_at("run") == "null" and @speeds_left() == "[]"
+  expect @engineer.get("/queue").int_at("waiting.0.times_passed") == 1
+  (base, solo)
+}
+
+test "a sweep is measured a speed at a time, through a hand-back and a restart, as one pass" {
+  with_two_cars(crew => _ = crew.sweep_ahead_of_solo())
+}
+
+test "a single-speed run's readings may give its speed, and no other" {
+  with_two_cars(crew => {
+    run = crew.request(car_a)
+    crew.expect_start(run, 0)
+    expect crew.speeds_left() == "[140.0]"
+    expect bad_input(crew.record_at(run, "140.1")) == "400 wind_kph"
+    expect crew.record_at("unknown", "120").status() == 404
+    expect crew.record_at(run, each("140", "140.0", "null")).text_at("status") == "measured"
+    expect refusal(crew.record_at(run, "140")) == "409 not_released"
+  })
+}
+
+test "a sweep that's canceled keeps its readings, and its engineer has to wait for a hand-back" {
+  with_two_cars(crew => {
+    run = crew.request_at(car_a, `"sweep_kph":[100,140]`).text_at("id")
+    crew.expect_start(run, 0)
+    points = crew.record_at(run, "140").json_at("points")
+    expect refusal(cancel(crew.engineer, run)) == "403 wrong_role"
+
+    is_handed_back = each(false, true)
+    if is_handed_back { _ = crew.operator.delete("/runs/{run}/release") }
+    canceled = cancel(if is_handed_back { crew.engineer } else { crew.operator }, run)
+    expect canceled.text_at("status") == "canceled" and canceled.json_at("points") == points
+    expect refusal(crew.record_at(run, "100")) == "409 not_released"
+    expect crew.speeds_left() == "[]"
+  })
+}
+
+test "when operators record at once, each speed keeps the readings that were accepted" {
+  with_two_cars(crew => {
+    run = crew.request_at(car_a, `"sweep_kph":[100,140]`).text_at("id")
+    crew.expect_start(run, 0)
+    speeds = ["100", "100", "140", "140"]
+    statuses = simulate(only: [], () => tasks.map_index(4, i => {
+      crew.record_at(run, speeds[i], "\{\"drag\":{i}}").status()
+    }))
+
+    shown = crew.show(run)
+    expect shown.text_at("status") == "measured"
+    for point in 0..2 {
+      expect statuses[2 * point..2 * point + 2].sorted() == [200, 409]
+      accepted = if statuses[2 * point] == 200 { 2 * point } else { 2 * point + 1 }
+      expect shown.json_at("points.{point}.readings.drag") == "{accepted}.000000"
+    }
   })
 }
 

@@ -9,6 +9,11 @@ pub fn conflict(take code: error.Sentence, message: Literal, names: [(Text, Text
   error.with_sentence(error.conflict(code: code), message, names)
 }
 
+// Returns a 400 for one field of the body.
+pub fn bad_field(field: Str, take reason: error.Sentence) -> Error {
+  error.with_field(error.bad_request(reason), field)
+}
+
 pub fn needs_mechanic(message: Literal, names: [(Text, Text)]) -> Error {
   error.with_sentence(error.forbidden(code: "needs_mechanic"), message, names)
 }

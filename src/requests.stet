@@ -9,8 +9,8 @@ import ./catalog { PageSize }
 import ./configuration { Configuration }
 import ./parts { Name, Part }
 import ./readings { Amount, Readings }
-import ./refusals { conflict }
-import ./runs { Note, Outcome, PartNames, Run, WindSpeed }
+import ./refusals { bad_field, conflict }
+import ./runs { Note, Outcome, PartNames, Run, Speeds, Sweep, WindSpeed }
 import ./state { database, State }
 
 const max_waiting = 500
@@ -27,12 +27,23 @@ pub fn add_routes(edit router: http.Router<Text>) {
 
 data NewRun is Json {
   parts: PartNames,
-  wind_kph: WindSpeed,
+  wind_kph: WindSpeed? = none,
+  sweep_kph: Sweep? = none,
   note: Note = "",
   compare_to: Text? = none,
 }
 
+fn NewRun.speeds(self) -> Speeds {
+  sweep = @sweep_kph else return [error.check_field("wind_kph", @wind_kph, "is needed")]
+  if @wind_kph is not none {
+    fail bad_field("sweep_kph", "Give wind_kph or sweep_kph, but not both.")
+  }
+
+  sweep
+}
+
 fn request_run(caller: SignedIn<Text>, request: Request, new: NewRun) -> Response {
+  speeds = new.speeds()
   database.write(request, caller, (state, tx) => {
     access.permit(state, tx, :request_run)
     check_buildable(state, new.parts)
@@ -45,7 +56,7 @@ fn request_run(caller: SignedIn<Text>, request: Request, new: NewRun) -> Respons
       engineer: tx.members.get(tx.user_id)?.name else panic("an engineer has an account"),
       requested_at: tx.now,
       parts: new.parts,
-      speeds: [new.wind_kph],
+      speeds,
       note: new.note,
       compare_to: new.compare_to,
     }

@@ -10,6 +10,7 @@ pub type Speeds = List<WindSpeed>
   where 1 <= it.size <= 20 and it.all(speed => it.count(other => other == speed) == 1),
     "must have 1 to 20 different speeds"
 
+pub type Sweep = Speeds where it.size >= 2, "must have 2 to 20 different speeds"
 pub type PartNames = List<Name> where it.size <= max_fitted
 pub type Note = Text where it.size <= 2_000
 

@@ -8,9 +8,9 @@ import ./changeover { Action, Changeover }
 import ./configuration { Configuration }
 import ./parts { Design, max_fitted, Name }
 import ./readings { Readings }
-import ./refusals { conflict }
+import ./refusals { bad_field, conflict }
 import ./requests { RunView }
-import ./runs { Measurement, Outcome }
+import ./runs { Measurement, Outcome, Run, WindSpeed }
 import ./state { database, scans_queue, State }
 
 pub fn add_routes(edit router: http.Router<Text>) {
@@ -26,7 +26,14 @@ pub fn add_routes(edit router: http.Router<Text>) {
 data Step is Json { action: Action, part: Name }
 
 // `steps` and `minutes` are what's left of the changeover.
-data TunnelView { car: List<Name>, run: RunView? = none, steps: List<Step> = [], minutes: Int = 0 }
+data TunnelView {
+  car: List<Name>,
+  run: RunView? = none,
+  steps: List<Step> = [],
+  minutes: Int = 0,
+  speeds_left: List<WindSpeed> = [],
+}
+
 TunnelView is Json { writes_null = true }
 
 // The plan isn't stored. It's made from the car as it is now, so it follows a step that was taken
@@ -35,11 +42,13 @@ fn view(state: State) -> TunnelView {
   car = state.tunnel.car.keys().sorted()
   job = state.tunnel.job else return TunnelView { car }
   plan = plan_for(state, state.configuration(car), job.run)
+  run = state.open_run(job.run)
   TunnelView {
     car,
-    run: requests.view(state, job.run, state.open_run(job.run)),
+    run: requests.view(state, job.run, run),
     steps: plan.steps().map(step => Step { action: step.action, part: step.part.name }),
     minutes: plan.minutes(),
+    speeds_left: state.speeds_left(job.run, run),
   }
 }
 
@@ -194,7 +203,7 @@ fn hand_back(caller: SignedIn<Text>, request: Request, id: Str) -> Response {
   })
 }
 
-data NewReadings is Json { readings: Readings }
+data NewReadings is Json { wind_kph: WindSpeed? = none, readings: Readings }
 
 fn record_readings(
   caller: SignedIn<Text>,
@@ -206,15 +215,26 @@ fn record_readings(
     access.permit(state, tx, :record_readings)
     check_released(state, id)
     run = state.open_run(id)
-    state.measurements.insert((id, run.speeds[0]), Measurement {
-      readings: new.readings,
-      at: tx.now,
-    })
+    speed = speed_to_record(state, id, run, new.wind_kph)
+    state.measurements.insert((id, speed), Measurement { readings: new.readings, at: tx.now })
+    if state.speeds_left(id, run).is_empty() {
+      state.outcomes.insert(id, Outcome { ending: :measured, at: tx.now })
+      state.tunnel.end_job()
+    }
 
-    state.outcomes.insert(id, Outcome { ending: :measured, at: tx.now })
-    state.tunnel.end_job()
     http.json_of(200, requests.view(state, id, run))
   })
+}
+
+// A sweep's speed is never guessed, even when only one is left.
+fn speed_to_record(state: State, id: Str, run: Run, given: WindSpeed?) -> WindSpeed {
+  speed = error.check_field("wind_kph", given else run.single_speed(), "is needed for a sweep")
+  if not run.speeds.has(speed) { fail bad_field("wind_kph", "That speed wasn't requested.") }
+  if state.measurement(id, speed) is not none {
+    fail conflict("already_measured", "That speed has its readings already.")
+  }
+
+  speed
 }
 
 fn check_released(state: State, id: Str) {
