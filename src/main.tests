@@ -773,6 +773,95 @@ test "when operators record at once, each speed keeps the readings that were acc
   })
 }
 
+// ## Comparing sweeps
+
+test "a run is compared with a sweep at the speeds that they share, even if it was cut short" {
+  with_two_cars(crew => {
+    (base, solo) = crew.sweep_ahead_of_solo()
+    for speeds in [`"sweep_kph":[110,120]`, `"wind_kph":120`] {
+      expect refusal(crew.request_at(car_b, speeds, base)) == "409 no_shared_speed"
+    }
+
+    requested = crew.request_at(car_b, `"sweep_kph":[180,120,100]`, base)
+    expect requested.status() == 201
+    trial = requested.text_at("id")
+    crew.expect_start(solo, 20)
+    expect bad_input(crew.record_at(solo, "100")) == "400 wind_kph"
+    single = crew.record(solo, `{"drag":290}`)
+    expect single.status() == 200 and single.text_at("status") == "measured"
+    expect single.json_at("readings") == `{"drag":290.000000}` and single.int_at("points.size") == 1
+    expect single.json_at("points.0.readings") == `{"drag":290.000000}`
+
+    // A sweep that's cut short.
+    crew.expect_start(trial, 0)
+    expect crew.record_at(trial, "100", `{"drag":148.5,"side":3}`).json_at("points.2.difference")
+      == `{"drag":-1.500000}`
+    points = crew.record_at(trial, "120", `{"drag":210}`).json_at("points")
+    canceled = cancel(crew.operator, trial)
+    expect canceled.text_at("status") == "canceled" and canceled.json_at("points") == points
+    expect canceled.json_at("points.0") == `{"wind_kph":180.0}`
+    expect fields_of(canceled.json_at("points.1")) == "wind_kph readings measured_at"
+    expect canceled.json_at("points.1.readings") == `{"drag":210.000000}`
+    expect canceled.json_at("points.2.readings") == `{"drag":148.500000,"side":3.000000}`
+    expect fields_of(canceled.json_at("comparison")) == "run status"
+
+    // A single-speed run that names it.
+    expect refusal(crew.request_at(car_b, `"wind_kph":180`, trial)) == "409 no_shared_speed"
+    repeat = crew.request_at(car_b, `"wind_kph":120`, trial).text_at("id")
+    crew.expect_start(repeat, 0)
+    repeated = crew.record(repeat, `{"drag":211}`)
+    expect repeated.json_at("points.0.difference") == `{"drag":1.000000}`
+    expect repeated.json_at("comparison.difference") == `{"drag":1.000000}`
+    expect repeated.text_at("comparison.status") == "canceled"
+    expect fields_of(repeated.json_at("comparison")) == "run status difference"
+
+    // Two single-speed runs, at different speeds.
+    slower = crew.request_at(car_b, `"wind_kph":100`, solo).text_at("id")
+    crew.expect_start(slower, 0)
+    compared = crew.record(slower, `{"drag":149}`)
+    expect compared.json_at("comparison.wind_kph") == "140.0"
+    expect compared.json_at("comparison.difference") == `{"drag":-141.000000}`
+    expect fields_of(compared.json_at("points.0")) == "wind_kph readings measured_at"
+  })
+}
+
+test "a point's difference appears as soon as a named run that goes second reaches its speed" {
+  with_two_cars(crew => {
+    is_sweep = each(false, true)
+    speeds = if is_sweep { `"sweep_kph":[140,100]` } else { `"wind_kph":140` }
+    base = crew.request_at(car_b, speeds).text_at("id")
+    trial = crew.request_at(car_a, `"sweep_kph":[100,140]`, base).text_at("id")
+    crew.expect_start(trial, 0)
+    for speed in ["100", "140"] {
+      expect not crew.record_at(trial, speed).contains("difference")
+    }
+
+    crew.expect_start(base, 20)
+    _ = crew.record_at(base, "140", `{"drag":280}`)
+    shown = crew.show(trial)
+    expect fields_of(shown.json_at("points.0")) == "wind_kph readings measured_at"
+    expect shown.json_at("points.1.difference") == `{"drag":20.000000}`
+    expect fields_of(shown.json_at("comparison"))
+      == if is_sweep { "run status" } else { "run status wind_kph" }
+  })
+}
+
+test "having no shared speed is the last reason to refuse a request" {
+  set_time_limit(2m)
+  with_two_cars(crew => {
+    base = crew.request_at(car_a, `"sweep_kph":[100,140]`).text_at("id")
+    unmeasured = crew.request_at(car_a, `"sweep_kph":[100,140]`).text_at("id")
+    _ = cancel(crew.engineer, unmeasured)
+    apart = `"sweep_kph":[110,120]`
+    expect refusal(crew.request_at(car_a, apart, unmeasured)) == "409 comparison_canceled"
+    expect refusal(crew.request_at(car_a + car_b, apart, base)) == "409 unbuildable"
+    expect refusal(crew.request_at(car_a, apart, crew.request(car_a))) == "409 no_shared_speed"
+
+    for _ in 2..500 { _ = crew.request([]) }
+    expect refusal(crew.request_at(car_a, apart, base)) == "409 queue_full"
+  })
+}
+
 // ## Older data
 
 // The last build without sweeps wrote these files. Ann has made five requests.
@@ -799,6 +888,7 @@ test "a run that was saved before there were sweeps is shown as one point" {
     expect slower.int_at("points.size") == 1 and slower.json_at("points.0.wind_kph") == "100.5"
     expect slower.json_at("points.0.readings") == slower.json_at("readings")
     expect slower.text_at("points.0.measured_at") == slower.text_at("ended_at")
+    expect fields_of(slower.json_at("points.0")) == "wind_kph readings measured_at"
 
     // The released run goes on, and is compared with one of the old ones.
     run = listed.text_at("runs.1.id")
@@ -806,6 +896,7 @@ test "a run that was saved before there were sweeps is shown as one point" {
     kill()
     start([])
     expect olga.get("/runs/{run}").json_at("comparison.difference") == `{"drag":-10.000000}`
+    expect olga.get("/runs/{run}").json_at("points.0.difference") == `{"drag":-10.000000}`
     expect olga.get("/runs").json_at("runs.3") == listed.json_at("runs.3")
   })
 }

@@ -3,6 +3,8 @@ part of state
 
 // Use this and not the table, which doesn't have the readings from before there were sweeps.
 pub fn State.measurement(self, id: Str, speed: WindSpeed) -> Measurement? {
+  claim result == @saved(id, speed)
+
   if @outcomes.get(id) is some(outcome)
       and outcome.old_readings is some(readings)
       and @runs.get(id) is some(run)
@@ -11,6 +13,17 @@ pub fn State.measurement(self, id: Str, speed: WindSpeed) -> Measurement? {
   }
 
   @measurements.get((id, speed))
+}
+
+pub spec fn State.saved(self, id: Str, speed: WindSpeed) -> Measurement? {
+  if @outcomes.row(id) is some(outcome)
+      and outcome.old_readings is some(readings)
+      and @runs.row(id) is some(run)
+      and run.speeds[0] == speed {
+    Measurement { readings, at: outcome.at }
+  } else {
+    @measurements.row((id, speed))
+  }
 }
 
 // Returns the run's speeds that have no readings, in the order that they were requested.

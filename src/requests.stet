@@ -49,6 +49,7 @@ fn request_run(caller: SignedIn<Text>, request: Request, new: NewRun) -> Respons
     check_buildable(state, new.parts)
     if new.compare_to is some(other) { check_comparable(state, other) }
     if state.queue.places.size >= max_waiting { fail conflict("queue_full", "The queue is full.") }
+    if new.compare_to is some(other) { check_shared_speed(state, speeds, other) }
 
     id = tx.new_id()
     run = Run {
@@ -84,10 +85,29 @@ fn check_buildable(state: State, names: [Name]) {
 
 // The other run needn't have been measured yet, since the two may go in either order.
 fn check_comparable(state: State, id: Str) {
-  _ = error.check_field("compare_to", state.runs.get(id), "isn't a run")
-  if status(state, id) is :canceled {
+  other = error.check_field("compare_to", state.runs.get(id), "isn't a run")
+  if comparable_speeds(state, id, other).is_empty() {
     fail conflict("comparison_canceled", "The comparison run was canceled.")
   }
+}
+
+// Two single-speed runs can be compared at different speeds.
+fn check_shared_speed(state: State, speeds: Speeds, other_id: Str) {
+  other = named_run(state, other_id)
+  if speeds.size == 1 and other.speeds.size == 1 { return }
+  if not comparable_speeds(state, other_id, other).any(speed => speeds.has(speed)) {
+    fail conflict("no_shared_speed", "The comparison run has none of those speeds.")
+  }
+}
+
+// Returns the speeds at which a run has readings, or may still get them.
+fn comparable_speeds(state: State, id: Str, run: Run) -> List<WindSpeed> {
+  is_canceled = status(state, id) is :canceled
+  run.speeds.filter(speed => not is_canceled or state.measurement(id, speed) is not none)
+}
+
+fn named_run(state: State, id: Str) -> Run {
+  state.runs.get(id) else panic("a run is never removed")
 }
 
 // The car is left as it is, and the next changeover starts from there.
@@ -122,29 +142,46 @@ fn only_readings(state: State, id: Str, run: Run) -> Readings? {
   state.measurement(id, try run.single_speed())?.readings
 }
 
-// `difference` is there once both runs have been measured.
+// Returns `own` minus the other run's readings at this speed, once there are both.
+fn difference_from(
+  state: State,
+  own: Readings?,
+  other_id: Str,
+  speed: WindSpeed,
+) -> Map<Name, Amount>? {
+  readings.difference(try own, try state.measurement(other_id, speed)?.readings)
+}
+
+// Only a single-speed run has a `difference` here, and `wind_kph` is only that of another.
 data Comparison { run: Text, status: Status, wind_kph: WindSpeed?, difference: Map<Name, Amount>? }
 
 fn compare(state: State, id: Str, run: Run, other_id: Str) -> Comparison {
-  other = state.runs.get(other_id) else panic("a run is never removed")
-  difference = match (only_readings(state, id, run), only_readings(state, other_id, other)) {
-    (some(own), some(base)) => some(readings.difference(own, base))
-    else => none
+  wind_kph = named_run(state, other_id).single_speed()
+  difference = if run.single_speed() is some(own_speed) {
+    difference_from(state, only_readings(state, id, run), other_id, wind_kph else own_speed)
+  } else {
+    none
   }
 
-  Comparison {
-    run: other_id,
-    status: status(state, other_id),
-    wind_kph: other.single_speed(),
-    difference,
-  }
+  Comparison { run: other_id, status: status(state, other_id), wind_kph, difference }
 }
 
-data Point { wind_kph: WindSpeed, readings: Readings?, measured_at: Moment? }
+data Point {
+  wind_kph: WindSpeed,
+  readings: Readings?,
+  measured_at: Moment?,
+  difference: Map<Name, Amount>?,
+}
 
-fn point(state: State, id: Str, speed: WindSpeed) -> Point {
+fn point(state: State, id: Str, run: Run, speed: WindSpeed) -> Point {
   own = state.measurement(id, speed)
-  Point { wind_kph: speed, readings: own?.readings, measured_at: own?.at }
+  difference = if run.compare_to is some(other_id) {
+    difference_from(state, own?.readings, other_id, speed)
+  } else {
+    none
+  }
+
+  Point { wind_kph: speed, readings: own?.readings, measured_at: own?.at, difference }
 }
 
 // A sweep has `wind_kph` and `readings` only in its points.
@@ -163,8 +200,10 @@ pub data RunView is Json {
 }
 
 pub fn view(state: State, id: Str, run: Run) -> RunView {
-  claim result.id == id and result.parts == run.parts and result.wind_kph == run.single_speed()
-  claim result.readings == measured(state, id)
+  claim result.id == id
+    and result.parts == run.parts
+    and result.wind_kph == (if run.speeds.size == 1 { some(run.speeds[0]) } else { none })
+  claim result.readings == only_saved(state, id, run)
 
   // An operator starts the wind on seeing this, so the car has to be ready for that very run.
   claim (result.status is :released)
@@ -174,15 +213,24 @@ pub fn view(state: State, id: Str, run: Run) -> RunView {
       and job.is_released
       and job.parts == state.tunnel.car)
 
-  // The difference is this run's readings minus those of the run that it names, once both have
-  // them.
+  // Each point has what was saved at its speed, and is compared at that speed and no other.
+  claim result.points.size == run.speeds.size
+  claim every at, shown in result.points { is_point_of(shown, state, id, run, run.speeds[at]) }
+
+  // A single-speed run is also compared as a whole: with another at that one's speed, and with a
+  // sweep at its own.
   claim result.comparison?.run == run.compare_to
-  claim if run.compare_to is some(other_id)
-      and measured(state, id) is some(own)
-      and measured(state, other_id) is some(other) {
-    result.comparison?.difference is some(shown) and readings.is_difference(shown, own, other)
-  } else {
-    result.comparison?.difference is none
+  claim if result.comparison is some(shown) {
+    state.runs.row(shown.run) is some(other)
+      and shown.wind_kph == (if other.speeds.size == 1 { some(other.speeds[0]) } else { none })
+      and shows_difference(
+        shown.difference,
+        only_saved(state, id, run),
+        state.saved(
+          shown.run,
+          if other.speeds.size == 1 { other.speeds[0] } else { run.speeds[0] },
+        )?.readings,
+      )
   }
 
   RunView {
@@ -195,13 +243,30 @@ pub fn view(state: State, id: Str, run: Run) -> RunView {
     note: run.note,
     ended_at: state.outcomes.get(id)?.at,
     readings: only_readings(state, id, run),
-    points: run.speeds.map(speed => point(state, id, speed)),
+    points: run.speeds.map(speed => point(state, id, run, speed)),
     comparison: run.compare_to.map(other_id => compare(state, id, run, other_id)),
   }
 }
 
-spec fn measured(state: State, id: Str) -> Readings? {
-  state.measurement(id, try state.runs.row(id)?.single_speed())?.readings
+spec fn only_saved(state: State, id: Str, run: Run) -> Readings? {
+  if run.speeds.size == 1 { state.saved(id, run.speeds[0])?.readings } else { none }
+}
+
+spec fn is_point_of(shown: Point, state: State, id: Str, run: Run, speed: WindSpeed) -> Bool {
+  own = state.saved(id, speed)
+  other = if run.compare_to is some(other_id) { state.saved(other_id, speed) } else { none }
+  shown.wind_kph == speed
+    and shown.readings == own?.readings
+    and shown.measured_at == own?.at
+    and shows_difference(shown.difference, own?.readings, other?.readings)
+}
+
+spec fn shows_difference(shown: Map<Name, Amount>?, own: Readings?, other: Readings?) -> Bool {
+  if own is some(mine) and other is some(theirs) {
+    shown is some(difference) and readings.is_difference(difference, mine, theirs)
+  } else {
+    shown is none
+  }
 }
 
 fn show_run(_: SignedIn<Text>, request: Request, id: Str) -> RunView {
