@@ -1280,33 +1280,54 @@ type SmallLimit = Int where 0 <= it <= 2
 type Describer = engineer | mechanic
 data Times { fit: SmallMinutes, remove: SmallMinutes }
 
+// There are few speeds, so that runs often share some and not others.
+type Speed = Int where 100 <= it <= 103
+data SpeedChoice { first: Speed, second: Speed?, third: Speed? }
+
+fn SpeedChoice.speeds(self) -> List<Int> {
+  var speeds: List<Int> = [@first]
+  for speed in [@second, @third].filter_map(each => each) { speeds.push_unique(speed) }
+
+  speeds
+}
+
 // A u8 picks one of the runs so far, and a none picks the one in the tunnel.
 type Action =
   | correct(Describer, PartNumber, Slot, Slot?, Times)
-  | request(PartSet, u8?)
+  | request(PartSet, SpeedChoice, u8?)
   | next
   | step(PartNumber, Bool)
   | follow_steps
   | release(u8?)
   | hand_back(u8?)
-  | record(u8?, i8)
+  | record(u8?, Speed?, i8)
   | cancel(u8?)
+  | record_one(u8, i8)
   | finish_run(i8)
   | restart(SmallLimit)
 
 type Actions = List<Action> where it.size <= 40
-type Backlog = List<(PartSet, u8?)> where it.size <= 8
+type Backlog = List<(PartSet, SpeedChoice, u8?)> where it.size <= 8
 type Stage = queued | changeover | released | measured | canceled
 
 data ModelRun {
   id: Text,
   parts: Int,
+  speeds: List<Int>,
   limit: Int,
   other: Int?,
   stage: Stage = :queued,
   has_started: Bool = false,
-  drag: Int? = none,
+  drags: Map<Int, Int> = Map(),  // by speed
 }
+
+fn ModelRun.speeds_left(self) -> List<Int> { @speeds.filter(speed => not @drags.has(speed)) }
+
+fn ModelRun.only_speed(self) -> Int? {
+  if @speeds.size == 1 { @speeds[0] } else { none }
+}
+
+fn ModelRun.only_drag(self) -> Int? { @drags.get(try @only_speed()) }
 
 // Each method makes one call, and expects the answer that SPEC.md and NOTES.md give.
 data Model { catalog: List<Part>, car: Int = 0, runs: List<ModelRun> = [], limit: Int }
@@ -1389,21 +1410,32 @@ fn Model.correct(
   @describe(crew, sender, Part { name: @catalog[at].name, design })
 }
 
-fn Model.request(edit self, crew: Crew, set: Int, choice: u8?) {
+fn Model.request_refusal(self, set: Int, speeds: [Int], other: Int?) -> Text? {
+  if not shortest_times(@catalog, 0).has(set) { return "409 unbuildable" }
+  named = @runs[try other]
+  if named.stage is :canceled and named.drags.is_empty() { return "409 comparison_canceled" }
+  counted = if named.stage is :canceled { named.drags.keys() } else { named.speeds }
+  has_sweep = speeds.size > 1 or named.speeds.size > 1
+  if has_sweep and not speeds.any(speed => counted.has(speed)) { return "409 no_shared_speed" }
+  none
+}
+
+fn Model.request(edit self, crew: Crew, set: Int, speeds: List<Int>, choice: u8?) {
   other = @pick(choice)
-  body = if other is some(at) {
-    new_comparison(@names(set), @runs[at].id)
+  field = if speeds.size == 1 {
+    "\"wind_kph\":{speeds[0]}"
   } else {
-    new_run(@names(set))
+    "\"sweep_kph\":{json.encode(speeds)}"
   }
 
-  reply = crew.engineer.post("/runs", body)
-  is_fair = shortest_times(@catalog, 0).has(set)
-    and not (other is some(at) and @runs[at].stage is :canceled)
-  expect_outcome(reply, is_fair, 201)
-  if is_fair {
-    @runs.push(ModelRun { id: reply.text_at("id"), parts: set, limit: @limit, other })
+  reply = crew.request_at(@names(set), field, other.map(at => @runs[at].id))
+  if @request_refusal(set, speeds, other) is some(expected) {
+    expect refusal(reply) == expected
+    return
   }
+
+  expect reply.status() == 201
+  @runs.push(ModelRun { id: reply.text_at("id"), parts: set, speeds, limit: @limit, other })
 }
 
 fn Model.next(edit self, crew: Crew) {
@@ -1468,16 +1500,36 @@ fn Model.hand_back(edit self, crew: Crew, choice: u8?) {
   if run.stage is :released { run.stage = :changeover }
 }
 
-fn Model.record(edit self, crew: Crew, choice: u8?, drag: Int) {
+fn Model.record(edit self, crew: Crew, choice: u8?, given: Int?, drag: Int) {
   edit run = @runs[@pick(choice) else return]
-  expect_outcome(
-    crew.record(run.id, json.object().put("drag_n", drag).finish()),
-    run.stage is :released,
-  )
-  if run.stage is :released {
-    run.stage = :measured
-    run.drag = drag
+  readings = json.object().put("drag_n", drag).finish()
+  reply = if given is some(sent) {
+    crew.record_at(run.id, "{sent}", readings)
+  } else {
+    crew.record(run.id, readings)
   }
+
+  if run.stage is not :released {
+    expect refusal(reply) == "409 not_released"
+  } else if (given else run.only_speed()) is some(speed) and run.speeds.has(speed) {
+    if run.drags.has(speed) {
+      expect refusal(reply) == "409 already_measured"
+      return
+    }
+
+    expect reply.status() == 200
+    run.drags[speed] = drag
+    if run.drags.size == run.speeds.size { run.stage = :measured }
+  } else {
+    expect bad_input(reply) == "400 wind_kph"
+  }
+}
+
+// Gets a run released, and returns its speeds that have no readings.
+fn Model.prepare(edit self, crew: Crew) -> List<Int> {
+  for each in [Action.next, :follow_steps, :release(none)] { @act(crew, each) }
+
+  @runs[@current() else return []].speeds_left()
 }
 
 fn Model.cancel(edit self, crew: Crew, choice: u8?) {
@@ -1493,18 +1545,21 @@ fn Model.act(edit self, crew: Crew, action: Action) {
       covers: List<Name> = if covered is some(other) and other != slot { [other.name] } else { [] }
       @correct(crew, sender, at, slot.name, covers, times)
     }
-    :request(set, other) => @request(crew, set, other)
+    :request(set, choice, other) => @request(crew, set, choice.speeds(), other)
     :next => @next(crew)
     :step(at, is_fit) => @step(crew, at, is_fit)
     :follow_steps => @follow_steps(crew)
     :release(run) => @release(crew, run)
     :hand_back(run) => @hand_back(crew, run)
-    :record(run, drag) => @record(crew, run, drag)
+    :record(run, speed, drag) => @record(crew, run, speed, drag)
     :cancel(run) => @cancel(crew, run)
+    :record_one(n, drag) => {
+      left = @prepare(crew)
+      if not left.is_empty() { @record(crew, none, left[Int(n) % left.size], drag) }
+    }
     :finish_run(drag) => {
-      for each in [Action.next, :follow_steps, :release(none), :record(none, drag)] {
-        @act(crew, each)
-      }
+      // Each speed gets another reading, so that a difference at the wrong speed would show.
+      for speed in @prepare(crew) { @record(crew, none, speed, Int(drag) + 1_000 * speed) }
     }
     :restart(limit) => {
       kill()
@@ -1532,8 +1587,10 @@ fn Model.expect_views(self, client: TestClient) {
   if @current() is some(at) {
     expect tunnel.text_at("run.id") == @runs[at].id
     expect tunnel.int_at("minutes") == shortest_times(@catalog, @car)[@runs[at].parts]
+    expect tunnel.json_at("speeds_left")
+      == "[{@runs[at].speeds_left().map(speed => "{speed}.0").join(",")}]"
   } else {
-    expect tunnel.json_at("run") == "null"
+    expect tunnel.json_at("run") == "null" and tunnel.json_at("speeds_left") == "[]"
   }
 
   queue = client.get("/queue")
@@ -1546,20 +1603,41 @@ fn Model.expect_views(self, client: TestClient) {
 
   listed = client.get("/runs")
   expect listed.int_at("runs.size") == @runs.size
-  for position, run in @runs.reversed() {
-    shown = json.parse(listed.json_at("runs.{position}"))
-    expect shown.at("status").text() == run.stage.name
-    expect shown.at("readings").at("drag_n").opt_float() == run.drag.map(drag => F64(drag))
-    difference = if run.drag is some(own)
-        and run.other is some(at)
-        and @runs[at].drag is some(base) {
-      some(F64(own - base))
-    } else {
-      none
-    }
+  for position, run in @runs.reversed() { @expect_run(run, listed.json_at("runs.{position}")) }
+}
 
-    expect shown.at("comparison").at("difference").at("drag_n").opt_float() == difference
+fn minus(own: Int?, other: Int?) -> Int? { (try own) - (try other) }
+
+fn expect_number(shown: json.Node, expected: Int?) {
+  expect shown.opt_float() == expected.map(number => F64(number))
+}
+
+fn Model.expect_run(self, run: ModelRun, body: Str) {
+  shown = json.parse(body)
+  expect shown.at("status").text() == run.stage.name
+  expect_number(shown.at("wind_kph"), run.only_speed())
+  expect_number(shown.at("readings").at("drag_n"), run.only_drag())
+
+  named = run.other.map(at => @runs[at])
+  expect shown.at("points").items().count() == run.speeds.size
+  for at, speed in run.speeds {
+    point = shown.at("points").item(at)
+    drag = run.drags.get(speed)
+    expect_number(point.at("wind_kph"), speed)
+    expect_number(point.at("readings").at("drag_n"), drag)
+    expect (point.at("measured_at").opt_text() is none) == (drag is none)
+    expect_number(point.at("difference").at("drag_n"), minus(drag, named?.drags.get(speed)))
   }
+
+  difference = match (run.only_speed(), named) {
+    (some(_), some(other)) if other.speeds.size == 1 => minus(run.only_drag(), other.only_drag())
+    (some(speed), some(other)) => minus(run.only_drag(), other.drags.get(speed))
+    else => none
+  }
+
+  expect shown.at("comparison").at("status").opt_text() == named?.stage.name
+  expect_number(shown.at("comparison").at("wind_kph"), named?.only_speed())
+  expect_number(shown.at("comparison").at("difference").at("drag_n"), difference)
 }
 
 test "every action has the outcome that a plain model gives" (
@@ -1586,7 +1664,7 @@ test "every action has the outcome that a plain model gives" (
       model.correct(crew, :engineer, at, part.design.slot, part.design.covers, times[at])
     }
 
-    for (set, other) in backlog { model.request(crew, set, other) }
+    for (set, choice, other) in backlog { model.request(crew, set, choice.speeds(), other) }
 
     for action in actions { model.act(crew, action) }
 
@@ -1632,6 +1710,12 @@ fn Crew.calls_for(self, run: Str) -> List<(TestClient, Text, Text)> {
   ]
 }
 
+// Records a drag that equals the speed, under a key of its own.
+fn Crew.record_once(self, run: Str, speed: Str) -> Reply {
+  keyed = Crew { ..self, operator: @operator.with_header("idempotency-key", speed) }
+  keyed.record_at(run, speed, "\{\"drag\":{speed}}")
+}
+
 test "whatever fails, acknowledged work is kept, and a retry doesn't pass anyone over twice" {
   set_time_limit(5m)
   with_crew(crew => {
@@ -1662,6 +1746,41 @@ test "whatever fails, acknowledged work is kept, and a retry doesn't pass anyone
   })
 }
 
+test "whatever fails, a sweep keeps each acknowledged point, and is measured just when it has all" {
+  set_time_limit(5m)
+  with_two_cars(crew => {
+    speeds = ["180", "100", "140"]
+    run = crew.request_at(car_a, `"sweep_kph":[180,100,140]`).text_at("id")
+    crew.expect_start(run, 0)
+    acknowledged = simulate(() => {
+      var count = 0
+      for speed in speeds {
+        if crew.record_once(run, speed).end is not :status(200) { break }
+        count += 1
+      }
+
+      count
+    })
+
+    // The call that was cut off may have been saved too.
+    shown = crew.show(run)
+    saved = [0, 1, 2].count(at => shown.json_at("points.{at}").contains("readings"))
+    expect acknowledged <= saved <= acknowledged + 1
+    expect shown.text_at("status") == if saved == 3 { "measured" } else { "released" }
+
+    for speed in speeds { expect crew.record_once(run, speed).status() == 200 }
+
+    finished = crew.show(run)
+    expect finished.text_at("status") == "measured"
+    for at, speed in speeds {
+      expect finished.json_at("points.{at}.readings.drag") == "{speed}.000000"
+      if at < saved {
+        expect finished.json_at("points.{at}") == shown.json_at("points.{at}")
+      }
+    }
+  })
+}
+
 // ## Every route
 
 // The library's searches set up two customers. Here they're two shifts who share the one tunnel.
@@ -1689,6 +1808,11 @@ fn set_up_shift(name: Str) -> Customer {
   _ = crew.operator.delete("/runs/{run}/release")
   _ = crew.release(run)
   _ = crew.record(run)
+  _ = crew.request_at([], `"sweep_kph":[100,140]`)
+  sweep = crew.next().text_at("run.id")
+  _ = crew.release(sweep)
+  for speed in ["140", "100"] { _ = crew.record_at(sweep, speed) }
+
   _ = cancel(crew.engineer, crew.request([]))
   _ = crew.engineer.post("/runs", new_comparison(["floor-b", "bumper"], baseline))
 
