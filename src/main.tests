@@ -1525,6 +1525,11 @@ fn Model.record(edit self, crew: Crew, choice: u8?, given: Int?, drag: Int) {
   }
 }
 
+// The reading depends on the speed, so that a difference at the wrong speed would show.
+fn Model.measure(edit self, crew: Crew, speed: Int, drag: Int) {
+  @record(crew, none, speed, drag + 1_000 * speed)
+}
+
 // Gets a run released, and returns its speeds that have no readings.
 fn Model.prepare(edit self, crew: Crew) -> List<Int> {
   for each in [Action.next, :follow_steps, :release(none)] { @act(crew, each) }
@@ -1555,12 +1560,9 @@ fn Model.act(edit self, crew: Crew, action: Action) {
     :cancel(run) => @cancel(crew, run)
     :record_one(n, drag) => {
       left = @prepare(crew)
-      if not left.is_empty() { @record(crew, none, left[Int(n) % left.size], drag) }
+      if not left.is_empty() { @measure(crew, left[Int(n) % left.size], drag) }
     }
-    :finish_run(drag) => {
-      // Each speed gets another reading, so that a difference at the wrong speed would show.
-      for speed in @prepare(crew) { @record(crew, none, speed, Int(drag) + 1_000 * speed) }
-    }
+    :finish_run(drag) => for speed in @prepare(crew) { @measure(crew, speed, drag) }
     :restart(limit) => {
       kill()
       start(["PASS_LIMIT={limit}"])
@@ -1686,6 +1688,24 @@ test "every description has the outcome that a plain model gives" (descriptions:
     for (sender, number, sketch) in descriptions {
       model.describe(crew, sender, Part { name: "part-{number}", design: sketch.design() })
       model.expect_catalog(crew.operator)
+    }
+  })
+}
+
+// One request, and how many speeds are recorded before the run in the tunnel is left or canceled.
+data Trial { choice: SpeedChoice, other: u8, points: SmallLimit, drag: i8, is_cut_short: Bool }
+
+// The test of every action seldom gets as far as naming a sweep that was cut short.
+test "every comparison has the outcome that a plain model gives" (trials: [Trial; 8]) {
+  set_time_limit(5m)
+  with_server(() => {
+    crew = hire_crew()
+    var model = Model { catalog: [], limit: 3 }
+    for trial in trials {
+      model.act(crew, :request(0, trial.choice, trial.other))
+      for _ in 0..trial.points { model.act(crew, :record_one(trial.other, trial.drag)) }
+
+      if trial.is_cut_short { model.act(crew, :cancel(none)) }
     }
   })
 }
