@@ -11,9 +11,17 @@ data Login is Json { name: Text, password: Text }
 data LoggedIn is Json { token: Text }
 data NewPerson is Json { name: Text, password: Text, roles: List<Text> }
 data Design is Json { slot: Text, covers: List<Text>, fit_minutes: Int, remove_minutes: Int }
-data NewRun is Json { parts: List<Text>, wind_kph: Int, note: Text, compare_to: Text? }
+
+data NewRun is Json {
+  parts: List<Text>,
+  wind_kph: Int?,
+  sweep_kph: List<Int>?,
+  note: Text,
+  compare_to: Text?,
+}
+
 data Step is Json { action: Text, part: Text }
-data NewReadings is Json { readings: Map<Text, Int> }
+data NewReadings is Json { wind_kph: Int?, readings: Map<Text, Int> }
 data Created is Json { id: Text }
 data Tunnel is Json { car: List<Text>, run: Created?, steps: List<Step> }
 
@@ -22,6 +30,7 @@ const max_parts = 200
 const max_covers = 20
 const max_waiting = 500
 const max_channels = 500
+const max_speeds = 20
 const max_catalog = 100_000
 
 // Starts the server, and waits until it says that it's ready.
@@ -97,7 +106,13 @@ fn move_under_every_cover(mechanic: web.Client, engineer: web.Client) {
 
 fn new_run(variant: Int, compare_to: Text?) -> Text {
   parts = List.filled_by(max_parts, slot => part_name(slot, variant)).reversed()
-  json.encode(NewRun { parts, wind_kph: 1_000, note: "n".repeat(2_000), compare_to })
+  json.encode(NewRun {
+    parts,
+    wind_kph: 1_000,
+    sweep_kph: none,
+    note: "n".repeat(2_000),
+    compare_to,
+  })
 }
 
 fn expect_conflict(api: web.Client, path: Url, body: json.Whole) {
@@ -124,9 +139,40 @@ fn run_next(api: web.Client, step_count: Int, reading: Int) -> Text {
   })
 
   _ = api.post_json<Tunnel>("/runs/{id}/release", "\{}")
+  api.post_json<Created>("/runs/{id}/readings", new_readings(none, reading)).id
+}
+
+fn new_readings(wind_kph: Int?, reading: Int) -> Text {
   readings =
     Map.of_pairs(List.filled_by(max_channels, channel => (long_name("{channel}"), reading)))
-  api.post_json<Created>("/runs/{id}/readings", json.encode(NewReadings { readings })).id
+  json.encode(NewReadings { wind_kph, readings })
+}
+
+// Requests the longest sweep of the car that's fitted, and measures it. Returns its id.
+fn run_sweep(api: web.Client, compare_to: Text?, reading: Int) -> Text {
+  speeds = List.filled_by(max_speeds, n => 1_000 - n)
+  parts = List.filled_by(max_parts, slot => part_name(slot, 0))
+  sweep = NewRun { parts, wind_kph: none, sweep_kph: speeds, note: "n".repeat(2_000), compare_to }
+  id = api.post_json<Created>("/runs", json.encode(sweep)).id
+  _ = api.post_json<Tunnel>("/tunnel/next", "\{}")
+  _ = api.post_json<Tunnel>("/runs/{id}/release", "\{}")
+  path: Url = "/runs/{id}/readings"
+  timed("record all but one speed", () => {
+    for speed in speeds[1..] {
+      _ = api.post_json<Created>(path, new_readings(speed, reading))
+    }
+  })
+
+  // The tunnel's view is now as large as it gets.
+  _ = timed("hand a sweep back", () => api.request("/runs/{id}/release", web.Request {
+    method: "DELETE",
+  }))
+
+  _ = api.post_json<Tunnel>("/runs/{id}/release", "\{}")
+  timed(
+    "record the last speed",
+    () => api.post_json<Created>(path, new_readings(speeds[0], reading)).id,
+  )
 }
 
 fn main() {
@@ -146,6 +192,13 @@ fn main() {
 
   baseline = api.post_json<Created>("/runs", new_run(0, none)).id
   _ = run_next(api, max_parts, -1_000_000_000)
+
+  first_sweep = run_sweep(api, none, -1_000_000_000)
+  compared_sweep = run_sweep(api, first_sweep, 1_000_000_000)
+  page = timed("list sweeps", () => api.get_json<json.RawJson>("/runs?limit=200"))
+  if json.parse(page.text()).at("next").opt_text() is none {
+    panic("a page of sweeps has no bound")
+  }
 
   // Neither the car nor the queue takes more than its limit.
   describe_part(api, max_parts, 0)
@@ -173,6 +226,13 @@ fn main() {
   shown = json.parse(api.get_json<json.RawJson>("/runs/{compared}").text())
   if shown.at("comparison").at("difference").at(long_name("0")).float() != 2e9 {
     panic("the difference is wrong")
+  }
+
+  swept = json.parse(api.get_json<json.RawJson>("/runs/{compared_sweep}").text())
+  for at in 0..max_speeds {
+    if swept.at("points").item(at).at("difference").at(long_name("0")).float() != 2e9 {
+      panic("a point's difference is wrong")
+    }
   }
 
   if api.get_json<Tunnel>("/tunnel").car.size != max_parts { panic("the car is lost") }
