@@ -656,6 +656,7 @@ test "a request has one speed, or a sweep of 2 to 20 different ones" {
       expect bad_input(crew.request_at(car_a, speeds)) == "400 {field}"
     }
 
+    expect crew.request_at(car_a, `"sweep_kph":[140,140]`).contains("2 to 20 different speeds")
     expect bad_input(crew.mechanic.post("/runs", `{"parts":[]}`)) == "400 wind_kph"
     expect crew.engineer.get("/queue").int_at("waiting.size") == 0
 

@@ -6,11 +6,18 @@ import ./readings { Readings }
 pub type Tenths = Decimal(1)
 pub type WindSpeed = Tenths where 0 <= it <= 1_000  // in km/h
 
-pub type Speeds = List<WindSpeed>
-  where 1 <= it.size <= 20 and it.all(speed => it.count(other => other == speed) == 1),
-    "must have 1 to 20 different speeds"
+const max_speeds = 20
 
-pub type Sweep = Speeds where it.size >= 2, "must have 2 to 20 different speeds"
+// A run has one speed, or a sweep's.
+pub type Speeds = List<WindSpeed> where 1 <= it.size <= max_speeds and are_different(it)
+
+pub type Sweep = List<WindSpeed>
+  where 2 <= it.size <= max_speeds and are_different(it), "must have 2 to 20 different speeds"
+
+fn are_different(speeds: [WindSpeed]) -> Bool {
+  speeds.all(speed => speeds.count(other => other == speed) == 1)
+}
+
 pub type PartNames = List<Name> where it.size <= max_fitted
 pub type Note = Text where it.size <= 2_000
 
