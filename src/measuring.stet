@@ -28,8 +28,46 @@ pub spec fn State.saved(self, id: Str, speed: WindSpeed) -> Measurement? {
 
 // Returns the run's speeds that have no readings, in the order that they were requested.
 pub fn State.speeds_left(self, id: Str, run: Run) -> List<WindSpeed> {
+  claim every speed: WindSpeed {
+    result.has(speed) == (run.speeds.has(speed) and @saved(id, speed) is none)
+  }
+
   run.speeds.filter(speed => @measurement(id, speed) is none)
 }
+
+// A speed's readings never change. They first appear for a speed that the run asked for, while it's
+// released with just its parts on the car.
+spec fn keeps_readings(before: State, after: State) -> Bool {
+  every id: Text {
+    every speed: WindSpeed {
+      after.saved(id, speed) == before.saved(id, speed)
+        or (before.saved(id, speed) is none and before.is_released_for(id, speed))
+    }
+  }
+}
+
+spec fn State.is_released_for(self, id: Text, speed: WindSpeed) -> Bool {
+  @tunnel.job is some(job)
+    and job.run == id
+    and job.is_released
+    and @runs.row(id) is some(run)
+    and run.speeds.has(speed)
+    and every part: Name { @tunnel.car.has(part) == run.parts.has(part) }
+}
+
+// A run is measured just when each of its speeds has readings, and only a run has any.
+pub spec fn State.is_measured_when_complete(self) -> Bool {
+  every id: Text {
+    if @runs.row(id) is some(run) {
+      (@outcomes.row(id)?.ending == :measured)
+        == every speed in run.speeds { @saved(id, speed) is not none }
+    } else {
+      every speed: WindSpeed { @saved(id, speed) is none }
+    }
+  }
+}
+
+pub proof fn new_state_has_no_readings() { claim State {}.is_measured_when_complete() }
 
 // Only the rules call these, so that a slip in a route's checks isn't also a slip in the rules.
 

@@ -213,6 +213,10 @@ pub fn view(state: State, id: Str, run: Run) -> RunView {
       and job.is_released
       and job.parts == state.tunnel.car)
 
+  claim if state.is_measured_when_complete() and state.runs.row(id) == run {
+    (result.status is :measured) == every shown in result.points { shown.readings is not none }
+  }
+
   // Each point has what was saved at its speed, and is compared at that speed and no other.
   claim result.points.size == run.speeds.size
   claim every at, shown in result.points { is_point_of(shown, state, id, run, run.speeds[at]) }

@@ -228,6 +228,11 @@ fn record_readings(
 
 // A sweep's speed is never guessed, even when only one is left.
 fn speed_to_record(state: State, id: Str, run: Run, given: WindSpeed?) -> WindSpeed {
+  spec meant = if run.speeds.size == 1 and given is none { some(run.speeds[0]) } else { given }
+  claim succeeds
+    == (meant is some(speed) and run.speeds.has(speed) and state.saved(id, speed) is none)
+  claim if succeeds { meant == result }
+
   speed = error.check_field("wind_kph", given else run.single_speed(), "is needed for a sweep")
   if not run.speeds.has(speed) { fail bad_field("wind_kph", "That speed wasn't requested.") }
   if state.measurement(id, speed) is not none {
