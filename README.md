@@ -4,6 +4,7 @@ An HTTP service that gives a wind tunnel crew its next run and the parts changes
 request runs. The service picks the one with the shortest changeover from the car as it stands,
 without passing anyone over too often, and lists the steps. Mechanics confirm each step and release
 the run, the operator records its readings, and the engineer sees them beside a comparison run's.
+A run can sweep several wind speeds on one fit of the car.
 
 ## Running it
 
@@ -20,10 +21,15 @@ the run, the operator records its readings, and the engineer sees them beside a 
 | `STET_MEMORY` | the container's or the machine's | Its memory limit, such as `2G` |
 
 Runs are kept for ever, and they're all kept in memory as well as on disk. 256 MB holds about 7,000
-of the largest requests. The log warns when half of the limit is in use, and at three quarters,
-writes that add data get 507 and save nothing. Reads go on working. Canceling runs frees nothing, so
-restart with a higher `STET_MEMORY`, on a larger machine if need be, and send the writes again. A
-full disk also gives 507, and the log says which it was. In that case, make room on `DATA`'s disk.
+of the largest requests, or the readings of about 130 of the largest sweeps (20 speeds of 500
+channels). The log warns when half of the limit is in use, and at three quarters, writes that add
+data get 507 and save nothing. Reads go on working, though one that shows a very large sweep may
+get 503. Canceling runs frees nothing, so restart with a higher `STET_MEMORY`, on a larger machine
+if need be, and send the writes again. A full disk also gives 507, and the log says which it was. In
+that case, make room on `DATA`'s disk.
+
+Data from before there were sweeps opens as it is. Back it up first if you may want to go back, since
+the older build can't read the runs that this one saves.
 
 ## A first run
 
@@ -64,6 +70,40 @@ call POST /runs/$trial/readings '{"readings":{"drag_n":305.1}}'
 call GET /runs/$trial     # its comparison has "difference":{"drag_n":-7.400000}
 ```
 
+## A sweep
+
+Ann goes on to measure the same car at three speeds, against her baseline. That takes one place in
+the queue and one changeover, and counts as one pass.
+
+```sh
+sweep=$(call POST /runs '{"parts":["floor-b","bumper"],"sweep_kph":[100,140,180],"compare_to":"'$base'"}' | field id)
+call POST /tunnel/next
+call POST /runs/$sweep/release
+
+# The speeds can go in any order.
+call POST /runs/$sweep/readings '{"wind_kph":140,"readings":{"drag_n":305.3}}'
+call GET /tunnel          # still released, with "speeds_left":[100.0,180.0]
+call POST /runs/$sweep/readings '{"wind_kph":180,"readings":{"drag_n":504.6}}'
+call POST /runs/$sweep/readings '{"wind_kph":100,"readings":{"drag_n":155.8}}'
+
+call GET /runs/$sweep     # measured
+```
+
+Its `points` are in the order requested. The baseline only ran at 140, so only that point has a
+`difference`.
+
+```json
+[
+  {"wind_kph":100.0,"readings":{"drag_n":155.800000},"measured_at":"2027-01-07T09:12:00.000Z"},
+  {"wind_kph":140.0,"readings":{"drag_n":305.300000},"measured_at":"2027-01-07T09:04:00.000Z","difference":{"drag_n":-7.200000}},
+  {"wind_kph":180.0,"readings":{"drag_n":504.600000},"measured_at":"2027-01-07T09:08:00.000Z"}
+]
+```
+
+Handing the car back or canceling keeps the points so far. A single-speed run has one point, and also
+has its `wind_kph` and `readings` at the top. If either of two compared runs is a sweep, they have to
+share a speed, or the request gets 409 `no_shared_speed`.
+
 ## Routes
 
 | Route | Who | What it does |
@@ -75,22 +115,23 @@ call GET /runs/$trial     # its comparison has "difference":{"drag_n":-7.400000}
 | `PUT /crew/:id/roles`, `DELETE /crew/:id` | admin | Sets someone's `roles`, or removes them |
 | `PUT /parts/:name` | engineer, mechanic | Adds a part, or replaces all of its description: its `slot`, the slots that it `covers` (`[]` for none), `fit_minutes` and `remove_minutes`. All four are required |
 | `GET /parts` | signed in | Lists the parts |
-| `POST /runs` | engineer | Requests a run: every one of its `parts`, `wind_kph`, and optionally `compare_to` and `note` |
-| `GET /runs`, `GET /runs/:id` | signed in | Shows runs, newest first, with `readings` and `comparison`. `?mine=true` lists your own |
+| `POST /runs` | engineer | Requests a run: every one of its `parts`, either `wind_kph` or a `sweep_kph` of 2 to 20 different speeds, and optionally `compare_to` and `note` |
+| `GET /runs`, `GET /runs/:id` | signed in | Shows runs, newest first, with their `points` and `comparison`. `?mine=true` lists your own |
 | `POST /runs/:id/cancel` | its engineer, operator | Cancels a run. Once it's released, only an operator can |
 | `GET /queue` | signed in | Lists the waiting requests, oldest first, with how often each was passed over |
-| `GET /tunnel` | signed in | Shows the `car`, the current `run`, and the `steps` and `minutes` that are left |
+| `GET /tunnel` | signed in | Shows the `car`, the current `run`, the `steps` and `minutes` that are left, and the run's `speeds_left` |
 | `POST /tunnel/next` | mechanic, operator | Chooses the next run, and starts its changeover |
 | `POST /tunnel/steps` | mechanic | Confirms a step: its `action` (`fit` or `remove`) and `part` |
 | `POST /runs/:id/release` | mechanic | Gives the car to the operator, if its parts match |
 | `DELETE /runs/:id/release` | operator | Hands the car back to the mechanics |
-| `POST /runs/:id/readings` | operator | Records `readings`, a number for each channel, and ends the run |
+| `POST /runs/:id/readings` | operator | Records `readings`, a number for each channel, at one `wind_kph`, which a single-speed run may leave out. The last speed ends the run |
 | `GET /healthz` | anyone | Says whether the service is up |
 
 A run's `status` goes from `queued` to `changeover`, `released` and `measured`, or to `canceled`.
 `/parts` and `/runs` come in pages of `limit` (up to 200), or fewer if the items are large. Pass a
 page's `next` as `from`, until there's none. A refusal has an `error` code and a `message`. Send an
-`idempotency-key` header to make a write safe to retry.
+`idempotency-key` header to make a write safe to retry. The retry gets the first reply, or 409
+`already_done` if that was over 1 MiB, as it can be for the largest sweeps.
 
 Engineers can add a part to a slot that's in use, change minutes and add covers. Only a mechanic can
 put a part in a slot that no part goes in yet, or make a part stop covering another, by dropping a
@@ -123,6 +164,9 @@ and that only this service has written the data.
 - Parts are described, and runs are requested, started, handed back and canceled, only by the people
   that the table above names. Each request is saved under its sender's account.
 - A request and its readings never change once they're saved, and its comparison run exists.
+- A speed gets readings once at most, only if the run asked for it, and only while that run is
+  released with exactly its parts on the car.
+- A run ends as measured just when each of its speeds has readings.
 
 Proved of single functions, for the calls that don't panic. That the routes feed them the right
 values and send their answers is only tested.
@@ -139,16 +183,27 @@ values and send their answers is only tested.
   still have to wait for.
 - A run is shown as `released` just while it's the one that has been released in the tunnel, with
   the car ready for it.
-- A run is shown with its parts, its wind speed and its saved readings. Once it and the run that it
-  names are measured, its difference is its reading minus that run's, for just the channels that
-  both have.
+- A run is shown with its parts, and a point for each speed in the order requested, with the readings
+  and the time that were saved for that speed. It's shown as `measured` just when every point has
+  readings. Only a single-speed run has a speed and readings outside its points.
+- A point has a difference just when both runs have readings at its speed. That's its reading minus
+  the named run's at that speed, for just the channels that both have.
+- A comparison has a difference only for a single-speed run, once there are readings on both sides.
+  It's taken at the named run's speed if that has just one, and otherwise at the run's own.
+- Readings are taken for the speed that the operator gave, or for a single-speed run's own if they
+  gave none. A speed is refused just when it's missing from a sweep's readings, wasn't requested or
+  has readings already. The speeds that are left are just those without readings.
 
 Only tested:
 - That the routes accept what's fair, save what was sent, give a new request the limit in
   `PASS_LIMIT`, and time each waiting request from the car as it is. Generated days of work, with
-  corrections, cancellations and restarts, are compared with a model that tries every sequence of steps.
-- That a run shows its sender's name and the right status apart from `released`, and that a refusal
-  of a set of parts names one that's at fault.
+  sweeps, corrections, cancellations and restarts, are compared with a model that tries every
+  sequence of steps.
+- That a run shows its sender's name and the right status apart from `released` and `measured`, and
+  that a refusal of a set of parts names one that's at fault.
+- That a request gives one speed or a sweep, which runs it may name, the order of the refusals about
+  speeds, and the order of `speeds_left`.
+- That a run from before there were sweeps opens as one point, using files that the older build wrote.
 - That a description has to give every field, that `needs_mechanic` comes after the other refusals,
   and that a refused description changes nothing.
 - That no password or token reaches the log. The compiler also lets no module but src/main.stet
@@ -159,4 +214,5 @@ Only tested:
 - The quotas, and the largest sizes. With 500 requests of 200 parts waiting, choosing the next run
   takes 0.4 to 2 s, depending on the machine. Correcting a part that they all name takes about as
   long. When an engineer moves a part to another slot, the whole catalog is read, which adds 0.6 s
-  at 100,000 parts (slow/full_catalog.sh). Other writes wait for all of these.
+  at 100,000 parts (slow/full_catalog.sh). Other writes wait for all of these. Recording a speed of
+  the largest sweep takes a few milliseconds.
