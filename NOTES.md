@@ -1,7 +1,7 @@
 # Notes
 
 ## Open questions
-There are none.
+- Should an operator be able to name a run past a request that has used up its passes? The ticket for naming a run doesn't mention the limit, and SPEC.md and rule 4 allow no exception. So for now a named start counts as a pass, and one that would break a limit gets 409 `pass_limit`. The cost is that a request with no passes left has to run or be canceled before any later one, even if its part is still in the paint shop. With `PASS_LIMIT=0`, only the oldest can be named.
 
 ## Rules that must always hold
 1. A run is released only when the confirmed parts match its request exactly, and the car can't change while it's released.
@@ -18,11 +18,16 @@ There are none.
 12. A description that's refused changes nothing: not the catalog, and not my steps.
 13. No password or token appears in the log.
 14. My run is `measured` just when every speed that I asked for has readings.
+15. When I name a run, no other run starts in its place.
+16. Only an operator can name the run that starts.
+17. A start that's refused changes nothing.
 
 ## Other rules
-- The next run is the one with the shortest changeover from the car as it is. Later changeovers and wind speeds aren't considered.
+- Unless an operator names one, the next run is the one with the shortest changeover from the car as it is. Later changeovers and wind speeds aren't considered.
 - A request may be passed over three times, unless the `PASS_LIMIT` setting says otherwise. It keeps the limit that it was made under.
-- A request is passed over when a later one starts its changeover. That still counts if the later one is then canceled.
+- A request is passed over when a later one starts its changeover, whether it was chosen or named. That still counts if the later one is then canceled.
+- A call that names a run is refused, in this order, with 403 `wrong_role` for anyone but an operator, 409 `tunnel_busy`, 400 with `field` "run" for an id that isn't a run's, 409 `not_waiting` for a run that has ended, and 409 `pass_limit` if an earlier request has no passes left. That message gives the oldest such request, which can itself be named.
+- No body, `{}` or a null `run` names no run, but "" is an id that isn't a run's. A malformed body, an unknown field or a `run` that isn't text gets its 400 before the role is checked.
 - A request lists the whole car, so a fitted part that it leaves out comes off.
 - A request gives either `wind_kph` or `sweep_kph`, a list of 2 to 20 different speeds. 140 and 140.0 are the same speed, and a null counts as left out. Both fields, neither or a bad list gets 400, whoever sends it. Its `field` is "wind_kph" for neither, and otherwise points into "sweep_kph".
 - A sweep takes one place in the queue, has one changeover, and counts as one pass.
