@@ -27,32 +27,63 @@ pub fn Queue.withdraw(edit self, run: Str) {
 // each one's changeover.
 pub fn Queue.take_next(edit self, minutes: [Int]) -> Place {
   require not @places.is_empty() and minutes.size == @places.size
+  claim is_turn(old @places, @places, (old self).choose(minutes), result)
 
-  // The chosen request leaves, and those ahead of it have each been passed over once more.
+  @take_at(@choose(minutes))
+}
+
+// `run` is the oldest request that can't be passed over again.
+pub data OutOfPasses { run: Text }
+
+// Takes out this request, unless that would pass another over too often.
+pub fn Queue.take_named(edit self, run: Str) -> Place {
+  require @places.any(place => place.run == run)
+
   spec was = old @places
-  spec chosen = (old self).choose(minutes)
-  claim result == was[chosen] and @places.size == was.size - 1
-  claim @places[chosen..] == was[chosen + 1..]
-  claim every at in 0..chosen {
-    @places[at].run == was[at].run
-      and @places[at].pass_limit == was[at].pass_limit
-      and @places[at].times_passed == was[at].times_passed + 1
+  claim was.find_where(place => place.run == run) is some(named)
+    and succeeds == (old self).can_go_next(named)
+    and if succeeds { is_turn(was, @places, named, result) } else { @places == was }
+
+  position = @places.find_where(place => place.run == run) else panic("the run is waiting")
+  for ahead in @places[..position] {
+    if ahead.times_passed == ahead.pass_limit { fail OutOfPasses { run: ahead.run } }
   }
 
-  // Nobody waits forever: whatever the minutes are, everyone who's left is one turn closer.
-  claim every at, place in was {
-    place == result or any now in 0..@places.size {
-      @places[now].run == place.run and most_turns(@places[now], now) == most_turns(place, at) - 1
+  @take_at(position)
+}
+
+fn Queue.take_at(edit self, position: Size) -> Place {
+  proved require position < @places.size and @can_go_next(position)
+  claim is_turn(old @places, @places, position, result)
+
+  var places = copy @places
+  for at in 0..position { places[at].times_passed += 1 }
+
+  taken = places.remove(position)
+  @places = places
+  taken
+}
+
+// Whether the queue has changed as it should when the request at `chosen` goes next.
+spec fn is_turn(was: [Place], now: [Place], chosen: Int, taken: Place) -> Bool {
+  if not (0 <= chosen < was.size and now.size == was.size - 1) { return false }
+
+  // The chosen request leaves, and those ahead of it have each been passed over once more.
+  leaves = taken == was[chosen] and now[chosen..] == was[chosen + 1..]
+  is_counted = every at in 0..chosen {
+    now[at].run == was[at].run
+      and now[at].pass_limit == was[at].pass_limit
+      and now[at].times_passed == was[at].times_passed + 1
+  }
+
+  // Nobody waits forever: whichever is chosen, everyone who's left is one turn closer.
+  all_closer = every at, place in was {
+    place == taken or any now_at in 0..now.size {
+      now[now_at].run == place.run and most_turns(now[now_at], now_at) == most_turns(place, at) - 1
     }
   }
 
-  next = @choose(minutes)
-  var places = copy @places
-  for at in 0..next { places[at].times_passed += 1 }
-
-  taken = places.remove(next)
-  @places = places
-  taken
+  leaves and is_counted and all_closer
 }
 
 // The most runs that can still go before the request at this position.

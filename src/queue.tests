@@ -20,8 +20,19 @@ expect order([("a", 5), ("b", 5), ("c", 5)], 3) == "abc"
 // An older request may go before one that's out of passes, since that doesn't pass it over.
 expect order([("a", 20), ("b", 30), ("c", 10), ("d", 1), ("e", 1)], 2) == "deabc"
 
+test "a named request passes over those ahead of it, until one of them is out of passes" {
+  var queue = Queue()
+  for (run, limit) in [("a", 3), ("b", 1), ("c", 1), ("d", 0), ("e", 0)] { queue.add(run, limit) }
+
+  expect queue.take_named("e") fails OutOfPasses { run: "d" }
+  expect queue.take_named("d").run == "d"
+  expect queue.take_named("e") fails OutOfPasses { run: "b" }
+  expect queue.take_named("b").run == "b"
+  expect queue.places.map(place => "{place.run}{place.times_passed}") == ["a2", "c1", "e0"]
+}
+
 type PassLimit = Int where 0 <= it <= 3
-type Event = request(PassLimit) | turn(u8)
+type Event = request(PassLimit) | turn(u8) | name(u8)
 
 test "no request is overtaken more often than its limit, or lost" (events: List<Event>) {
   var queue = Queue(), limits = List<Int>(), taken = List<Int>()
@@ -35,6 +46,12 @@ test "no request is overtaken more often than its limit, or lost" (events: List<
         // Newer requests tend to be quicker, which is the worst case for the old ones.
         minutes = List.filled_by(queue.places.size, at => (Int(seed) * at) % 3 - at)
         taken.push(queue.take_next(minutes).run.to_int() else panic("runs are numbers"))
+      }
+      :name(n) => if not queue.places.is_empty() {
+        run = queue.places[Int(n) % queue.places.size].run
+        place = queue.take_named(run) catch _ { continue }
+        expect place.run == run
+        taken.push(run.to_int() else panic("runs are numbers"))
       }
     }
   }
