@@ -9,6 +9,7 @@ pub type Action =
   | open_or_uncover
   | request_run
   | start_changeover
+  | name_run
   | confirm_step
   | release
   | hand_back
@@ -21,6 +22,7 @@ table may(role: Role, action: Action) -> Bool {
   :mechanic              | :open_or_uncover               => true
   :engineer              | :request_run                   => true
   :mechanic or :operator | :start_changeover              => true
+  :operator              | :name_run                      => true
   :mechanic              | :confirm_step or :release      => true
   :operator              | :hand_back or :record_readings => true
   :engineer or :operator | :cancel_own                    => true

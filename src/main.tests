@@ -591,21 +591,24 @@ test "the difference appears once both runs are measured, even if the baseline g
 const car_a: List<Text> = ["floor-a", "bumper"]
 const car_b: List<Text> = ["floor-b", "bumper"]
 
-// Car A is fitted, each step takes 5 minutes, and a request may be passed over once.
-fn with_two_cars(scene: fn(Crew)) {
-  scenarios.run(main, settings: admin_settings + ["PASS_LIMIT=1"], () => {
-    crew = hire_crew()
-    for (name, body) in [
-      ("floor-a", design("floor", 5)),
-      ("floor-b", design("floor", 5)),
-      ("bumper", design("nose", 5, ["floor"])),
-    ] {
-      expect crew.mechanic.put("/parts/{name}", body).status() == 201
-    }
+// Car A is fitted, and each step takes 5 minutes.
+fn set_up_two_cars() -> Crew {
+  crew = hire_crew()
+  for (name, body) in [
+    ("floor-a", design("floor", 5)),
+    ("floor-b", design("floor", 5)),
+    ("bumper", design("nose", 5, ["floor"])),
+  ] {
+    expect crew.mechanic.put("/parts/{name}", body).status() == 201
+  }
 
-    crew.fit_all(car_a)
-    scene(crew)
-  })
+  crew.fit_all(car_a)
+  crew
+}
+
+// A request may be passed over once.
+fn with_two_cars(scene: fn(Crew)) {
+  scenarios.run(main, settings: admin_settings + ["PASS_LIMIT=1"], () => scene(set_up_two_cars()))
 }
 
 // `speeds` is a part of the body, as in `"wind_kph":140`.
@@ -860,6 +863,187 @@ test "having no shared speed is the last reason to refuse a request" {
 
     for _ in 2..500 { _ = crew.request([]) }
     expect refusal(crew.request_at(car_a, apart, base)) == "409 queue_full"
+  })
+}
+
+// ## Naming the next run
+
+fn naming(run: Str) -> Text { json.object().put("run", run).finish() }
+
+fn Crew.name(self, run: Str) -> Reply { @operator.post("/tunnel/next", naming(run)) }
+
+// Each waiting request, and how often it has been passed over.
+fn Crew.passes(self) -> List<(Text, Int)> {
+  queue = @engineer.get("/queue")
+  List.filled_by(queue.int_at("waiting.size"), at => {
+    (queue.text_at("waiting.{at}.run"), queue.int_at("waiting.{at}.times_passed"))
+  })
+}
+
+// Asks for a start, and expects that to change nothing.
+fn Crew.refused_start(self, sender: TestClient, body: Str) -> Reply {
+  paths = ["/tunnel", "/queue", "/runs"]
+  before = paths.map(path => @engineer.get(path).body)
+  reply = sender.post("/tunnel/next", body)
+  expect paths.map(path => @engineer.get(path).body) == before
+  reply
+}
+
+test "only an operator names a waiting run, and the service chooses as usual afterward" {
+  with_server(() => {
+    crew = set_up_two_cars()
+    Crew { admin, engineer, mechanic, operator } = crew
+    first = crew.request_at(car_a, `"wind_kph":140`).text_at("id")
+    second = crew.request_at(car_b, `"sweep_kph":[100,140]`).text_at("id")
+    third = crew.request_at(car_a, `"wind_kph":100`).text_at("id")
+    fourth = crew.request_at(car_b, `"wind_kph":180`).text_at("id")
+    for sender in [mechanic, engineer, admin] {
+      expect refusal(crew.refused_start(sender, naming(second))) == "403 wrong_role"
+    }
+
+    expect bad_input(crew.refused_start(operator, naming("nope"))) == "400 run"
+    expect crew.refused_start(operator, json.object().put("id", second).finish()).status() == 400
+    expect operator.get("/tunnel").json_at("run") == "null"
+
+    // A sweep with a longer changeover.
+    tunnel = crew.name(second)
+    expect tunnel.status() == 200 and tunnel.text_at("run.id") == second
+    expect tunnel.text_at("run.status") == "changeover" and tunnel.int_at("minutes") == 20
+    expect tunnel.json_at("speeds_left") == "[100.0,140.0]" and steps_in(tunnel) == under_bumper
+    expect crew.passes() == [(first, 1), (third, 0), (fourth, 0)]
+    expect refusal(crew.release(second)) == "409 parts_differ"
+
+    // While it's under way.
+    for run in [third, second, "nope"] {
+      expect refusal(crew.refused_start(operator, naming(run))) == "409 tunnel_busy"
+    }
+
+    expect refusal(crew.refused_start(mechanic, naming(third))) == "403 wrong_role"
+    kill()
+    start([])
+    expect crew.show(second).text_at("status") == "changeover"
+
+    // Runs that have ended.
+    expect crew.finish_changeover(tunnel) == second
+    for speed in ["100", "140"] { expect crew.record_at(second, speed).status() == 200 }
+
+    expect cancel(engineer, third).status() == 200
+    for run in [second, third] {
+      expect refusal(crew.refused_start(operator, naming(run))) == "409 not_waiting"
+    }
+
+    expect operator.get("/tunnel").json_at("run") == "null"
+    crew.expect_start(fourth, 0)
+    expect crew.record(fourth).status() == 200
+
+    // A named run that's canceled.
+    fifth = crew.request_at(car_b, `"wind_kph":120`).text_at("id")
+    named = crew.name(first)
+    expect named.text_at("run.id") == first and named.int_at("minutes") == 20
+    expect cancel(operator, first).status() == 200
+    chosen = mechanic.post("/tunnel/next", `{"run":null}`)
+    expect chosen.int_at("minutes") == 0 and crew.finish_changeover(chosen) == fifth
+    expect crew.record(fifth).status() == 200
+
+    // An empty queue.
+    expect crew.passes().is_empty()
+    expect refusal(crew.refused_start(operator, naming(fifth))) == "409 not_waiting"
+    expect bad_input(crew.refused_start(operator, naming("nope"))) == "400 run"
+    expect refusal(crew.refused_start(operator, `{}`)) == "409 queue_empty"
+  })
+}
+
+test "a call that names no run gets the service's choice, from a mechanic or an operator" {
+  with_two_cars(crew => {
+    (_, quick) = (crew.request(car_b), crew.request(car_a))
+    body = each("", `{}`, `{"run":null}`)
+    expect refusal(crew.refused_start(crew.engineer, body)) == "403 wrong_role"
+    sender = if each(false, true) { crew.operator } else { crew.mechanic }
+    expect sender.post("/tunnel/next", body, each(:json, :form, :text)).text_at("run.id") == quick
+  })
+}
+
+test "a slip in naming a run doesn't start the service's choice" {
+  with_two_cars(crew => {
+    (slow, _) = (crew.request(car_b), crew.request(car_a))
+    for pattern in [
+      `{"run":ID`,
+      `ID`,
+      `[ID]`,
+      `{"run":[ID]}`,
+      `{"Run":ID}`,
+      `{"run":ID,"force":true}`,
+      `{"run":ID,"run":null}`,
+      `{"run":1}`,
+      "null",
+      " ",
+    ] {
+      for sender in [crew.operator, crew.mechanic, crew.engineer] {
+        expect crew.refused_start(sender, pattern.replace("ID", json.quote(slow))).status() == 400
+      }
+    }
+
+    expect bad_input(crew.refused_start(crew.operator, naming(""))) == "400 run"
+    expect refusal(crew.refused_start(crew.mechanic, naming(""))) == "403 wrong_role"
+  })
+}
+
+test "a run can't be named past a request that's out of passes, until that one has left" {
+  limit = each(0, 1, 3)
+  scenarios.run(main, settings: admin_settings + ["PASS_LIMIT={limit}"], () => {
+    crew = set_up_two_cars()
+    (older, slow) = (crew.request(car_b), crew.request(car_b))
+
+    // Named and chosen starts use up the same passes.
+    for n in 0..limit {
+      quick = crew.request(car_a)
+      expect (if n == 1 { crew.next() } else { crew.name(quick) }).text_at("run.id") == quick
+      expect cancel(crew.operator, quick).status() == 200
+      expect refusal(crew.name(quick)) == "409 not_waiting"
+    }
+
+    late = crew.request(car_a)
+    expect crew.passes() == [(older, limit), (slow, limit), (late, 0)]
+    for due in [older, slow] {
+      refused = crew.refused_start(crew.operator, naming(late))
+      expect refusal(refused) == "409 pass_limit" and refused.text_at("message").words().has(due)
+      if each(false, true) {
+        expect crew.name(due).text_at("run.id") == due
+        expect refusal(crew.name(late)) == "409 tunnel_busy"
+      }
+
+      expect cancel(crew.operator, due).status() == 200
+    }
+
+    expect crew.name(late).text_at("run.id") == late
+  })
+}
+
+test "when named starts race with each other and a chosen one, only the accepted one starts" {
+  with_two_cars(crew => {
+    runs = [crew.request(car_a), crew.request(car_b), crew.request(car_b)]
+    statuses = simulate(only: [], () => tasks.map_index(3, i => {
+      (if i == 0 { crew.next() } else { crew.name(runs[i]) }).status()
+    }))
+
+    expect statuses.sorted() == [200, 409, 409]
+    accepted = statuses.find(200) else panic("one was accepted")
+    expect crew.operator.get("/tunnel").text_at("run.id") == runs[accepted]
+    expect crew.passes()
+      == runs[..accepted].map(run => (run, 1)) + runs[accepted + 1..].map(run => (run, 0))
+  })
+}
+
+test "when a run is canceled just as it's named, no other starts in its place" {
+  with_two_cars(crew => {
+    (other, run) = (crew.request(car_a), crew.request(car_b))
+    statuses = simulate(only: [], () => tasks.map_index(2, i => {
+      (if i == 0 { crew.name(run) } else { cancel(crew.engineer, run) }).status()
+    }))
+
+    expect statuses == [200, 200] or statuses == [409, 200]
+    expect crew.operator.get("/tunnel").json_at("run") == "null"
+    expect crew.passes() == [(other, if statuses[0] == 200 { 1 } else { 0 })]
   })
 }
 

@@ -2,11 +2,13 @@
 import error
 import json { Json }
 import server/http { Request, Response, SignedIn }
+import server/saved_state { Tx }
 import server/verbs { Verbs }
 import ./access
 import ./changeover { Action, Changeover }
 import ./configuration { Configuration }
 import ./parts { Design, max_fitted, Name }
+import ./queue { Place }
 import ./readings { Readings }
 import ./refusals { bad_field, conflict }
 import ./requests { RunView }
@@ -73,18 +75,49 @@ fn show_queue(_: SignedIn<Text>, request: Request) -> QueueView {
   })
 }
 
-fn start_next(caller: SignedIn<Text>, request: Request) -> Response {
-  database.write(request, caller, (state, tx) => {
-    access.permit(state, tx, :start_changeover)
-    if state.tunnel.job is not none { fail conflict("tunnel_busy", "A run is already under way.") }
-    if state.queue.places.is_empty() { fail conflict("queue_empty", "No requests are waiting.") }
+data NextRun is Json { run: Text? = none }
 
-    car = state.configuration(state.tunnel.car.keys())
-    minutes = state.queue.places.map(place => plan_for(state, car, place.run).minutes())
-    next = state.queue.take_next(minutes).run
-    state.tunnel.start(next, state.open_run(next).parts)
+fn start_next(
+  caller: SignedIn<Text>,
+  request: Request,
+  body: http.Body,
+  next: http.Later<NextRun>,
+) -> Response {
+  named = if body.bytes.is_empty() { none } else { next.read().run }
+  database.write(request, caller, (state, tx) => {
+    start(edit state, tx, named)
     http.json_of(200, view(state))
   })
+}
+
+fn start(edit state: State, tx: Tx, named: Text?) {
+  access.permit(state, tx, if named is none { :start_changeover } else { :name_run })
+  if state.tunnel.job is not none { fail conflict("tunnel_busy", "A run is already under way.") }
+
+  next = if named is some(id) { take_named(edit state, id) } else { take_quickest(edit state) }
+  state.tunnel.start(next.run, state.open_run(next.run).parts)
+}
+
+fn take_quickest(edit state: State) -> Place {
+  if state.queue.places.is_empty() { fail conflict("queue_empty", "No requests are waiting.") }
+
+  car = state.configuration(state.tunnel.car.keys())
+  minutes = state.queue.places.map(place => plan_for(state, car, place.run).minutes())
+  state.queue.take_next(minutes)
+}
+
+// Naming a run overrides the minutes, but not anyone's pass limit.
+fn take_named(edit state: State, id: Str) -> Place {
+  _ = error.check_field("run", state.runs.get(id), "isn't a run")
+  if not state.queue.places.any(place => place.run == id) {
+    fail conflict("not_waiting", "That run isn't waiting.")
+  }
+
+  state.queue.take_named(id) catch ahead {
+    fail conflict("pass_limit", `Run {run} is ahead of that one, and can't be passed over again.`, [
+      ("run", ahead.run),
+    ])
+  }
 }
 
 // Any step that's possible is accepted, whether or not it was planned, since the record has to
