@@ -1481,6 +1481,7 @@ type Action =
   | correct(Describer, PartNumber, Slot, Slot?, Times)
   | request(PartSet, SpeedChoice, u8?)
   | next
+  | name(u8?)
   | step(PartNumber, Bool)
   | follow_steps
   | release(u8?)
@@ -1643,6 +1644,23 @@ fn Model.next(edit self, crew: Crew) {
   }
 }
 
+fn Model.name(edit self, crew: Crew, choice: u8?) {
+  at = @pick(choice) else return
+  reply = crew.name(@runs[at].id)
+  due = @waiting().filter(ahead => ahead < at and @times_passed(ahead) >= @runs[ahead].limit)
+  if @current() is not none {
+    expect refusal(reply) == "409 tunnel_busy"
+  } else if @runs[at].stage is :measured | :canceled {
+    expect refusal(reply) == "409 not_waiting"
+  } else if due.first() is some(oldest) {
+    expect refusal(reply) == "409 pass_limit" and reply.contains(@runs[oldest].id)
+  } else {
+    expect reply.status() == 200 and reply.body == crew.operator.get("/tunnel").body
+    @runs[at].stage = :changeover
+    @runs[at].has_started = true
+  }
+}
+
 fn Model.step(edit self, crew: Crew, at: Int, is_fit: Bool) {
   car = samples.toggle(@catalog, @car, at) else @car
   is_possible =
@@ -1737,6 +1755,7 @@ fn Model.act(edit self, crew: Crew, action: Action) {
     }
     :request(set, choice, other) => @request(crew, set, choice.speeds(), other)
     :next => @next(crew)
+    :name(run) => @name(crew, run)
     :step(at, is_fit) => @step(crew, at, is_fit)
     :follow_steps => @follow_steps(crew)
     :release(run) => @release(crew, run)
@@ -1895,12 +1914,35 @@ test "every comparison has the outcome that a plain model gives" (trials: [Trial
   })
 }
 
+// One request, and one of the starts that follow all the requests.
+data Turn { limit: SmallLimit, wants_wing: Bool, named: u8? }
+
+// The test of every action seldom names a run behind several requests with different limits.
+test "every start has the outcome that a plain model gives" (turns: [Turn; 10]) {
+  set_time_limit(5m)
+  with_server(() => {
+    crew = hire_crew()
+    var model = Model { catalog: [], limit: 3 }
+    model.describe(crew, :mechanic, samples.wing)
+    for turn in turns {
+      if turn.limit != model.limit { model.act(crew, :restart(turn.limit)) }
+      model.request(crew, if turn.wants_wing { 1 } else { 0 }, [140], none)
+    }
+
+    for turn in turns {
+      model.act(crew, if turn.named is none { :next } else { :name(turn.named) })
+      model.cancel(crew, none)
+    }
+  })
+}
+
 // ## Failures
 
 // Each call has its own idempotency key, so it's safe to send again.
-fn Crew.calls_for(self, run: Str) -> List<(TestClient, Text, Text)> {
+fn Crew.calls_for(self, run: Str, is_named: Bool) -> List<(TestClient, Text, Text)> {
+  (starter, body) = if is_named { (@operator, naming(run)) } else { (@mechanic, "") }
   [
-    (@mechanic.with_header("idempotency-key", "next"), "/tunnel/next", ""),
+    (starter.with_header("idempotency-key", "next"), "/tunnel/next", body),
     (
       @mechanic.with_header("idempotency-key", "fit"),
       "/tunnel/steps",
@@ -1925,7 +1967,7 @@ test "whatever fails, acknowledged work is kept, and a retry doesn't pass anyone
   set_time_limit(5m)
   with_crew(crew => {
     (slow, run) = (crew.request(["floor-a"]), crew.request(["wing-a"]))
-    calls = crew.calls_for(run)
+    calls = crew.calls_for(run, each(false, true))
     acknowledged = simulate(() => {
       var count = 0
       for (client, path, body) in calls {
@@ -2018,6 +2060,9 @@ fn set_up_shift(name: Str) -> Customer {
   _ = crew.release(sweep)
   for speed in ["140", "100"] { _ = crew.record_at(sweep, speed) }
 
+  named = crew.request([])
+  _ = crew.name(named)
+  _ = cancel(crew.operator, named)
   _ = cancel(crew.engineer, crew.request([]))
   _ = crew.engineer.post("/runs", new_comparison(["floor-b", "bumper"], baseline))
 
