@@ -20,6 +20,7 @@ data NewRun is Json {
   compare_to: Text?,
 }
 
+data NextRun is Json { run: Text }
 data Step is Json { action: Text, part: Text }
 data NewReadings is Json { wind_kph: Int?, readings: Map<Text, Int> }
 data Created is Json { id: Text }
@@ -208,8 +209,10 @@ fn main() {
   }))
 
   request = new_run(1, baseline)
-  timed("fill the queue", () => {
-    for _ in 0..max_waiting { _ = api.post_json<Created>("/runs", request) }
+  newest = timed("fill the queue", () => {
+    for _ in 1..max_waiting { _ = api.post_json<Created>("/runs", request) }
+
+    api.post_json<Created>("/runs", request).id
   })
 
   expect_conflict(api, "/runs", request)
@@ -220,6 +223,10 @@ fn main() {
   _ = timed("list parts", () => api.get("/parts?limit=200"))
   _ = timed("show the queue", () => api.get("/queue"))
   compared = run_next(api, 2 * max_parts, 1_000_000_000)
+
+  naming = json.encode(NextRun { run: newest })
+  named = timed("name the newest run", () => api.post_json<Tunnel>("/tunnel/next", naming))
+  if named.run?.id != newest { panic("the named run didn't start") }
 
   _ = exec.stop(server, :kill, 0s)
   server = timed("restart", () => start())
