@@ -4,7 +4,8 @@ An HTTP service that gives a wind tunnel crew its next run and the parts changes
 request runs. The service picks the one with the shortest changeover from the car as it stands,
 without passing anyone over too often, and lists the steps. Mechanics confirm each step and release
 the run, the operator records its readings, and the engineer sees them beside a comparison run's.
-A run can sweep several wind speeds on one fit of the car.
+A run can sweep several wind speeds on one fit of the car, and the operator can name the run that
+goes next.
 
 ## Running it
 
@@ -104,6 +105,35 @@ Handing the car back or canceling keeps the points so far. A single-speed run ha
 has its `wind_kph` and `readings` at the top. If either of two compared runs is a sweep, they have to
 share a speed, or the request gets 409 `no_shared_speed`.
 
+## Naming the next run
+
+The service would choose the run that needs no steps, but the other one's engineer can only watch
+before lunch. Ann names it, which only an operator can do.
+
+```sh
+quick=$(call POST /runs '{"parts":["floor-b","bumper"],"wind_kph":120}' | field id)
+urgent=$(call POST /runs '{"parts":["floor-a","bumper"],"wind_kph":120}' | field id)
+
+call POST /tunnel/next '{"run":"'$urgent'"}'    # four steps, and 50 minutes
+call GET /queue           # the quick one keeps its place, with "times_passed":1
+```
+
+From there it's like any other run. With no body, `{}` or a null `run`, the service chooses. A call
+that names a run gets the first of these refusals that applies, and then nothing starts or changes.
+
+| Refusal | When |
+|-|-|
+| 400 | The body is malformed, or has an unknown field |
+| 403 `wrong_role` | The sender isn't an operator |
+| 409 `tunnel_busy` | A run is under way, even the named one |
+| 400, with `field` "run" | The id isn't a run's |
+| 409 `not_waiting` | The run is measured or canceled |
+| 409 `pass_limit` | An earlier request has been passed over as often as its limit allows |
+
+**Naming a run doesn't lift the pass limit.** It counts as a pass for each earlier request. A
+`pass_limit` message gives the oldest request with no passes left, which has to start or be canceled
+before any later one can.
+
 ## Routes
 
 | Route | Who | What it does |
@@ -120,7 +150,7 @@ share a speed, or the request gets 409 `no_shared_speed`.
 | `POST /runs/:id/cancel` | its engineer, operator | Cancels a run. Once it's released, only an operator can |
 | `GET /queue` | signed in | Lists the waiting requests, oldest first, with how often each was passed over |
 | `GET /tunnel` | signed in | Shows the `car`, the current `run`, the `steps` and `minutes` that are left, and the run's `speeds_left` |
-| `POST /tunnel/next` | mechanic, operator | Chooses the next run, and starts its changeover |
+| `POST /tunnel/next` | mechanic, operator | Chooses the next run, and starts its changeover. Only an operator may name the `run` |
 | `POST /tunnel/steps` | mechanic | Confirms a step: its `action` (`fit` or `remove`) and `part` |
 | `POST /runs/:id/release` | mechanic | Gives the car to the operator, if its parts match |
 | `DELETE /runs/:id/release` | operator | Hands the car back to the mechanics |
@@ -180,7 +210,10 @@ values and send their answers is only tested.
   just that part. A run whose parts match can be released.
 - Of the requests that can go without passing anyone over too often, the one with the fewest minutes
   is chosen, or the oldest if they tie. Each choice takes one off the most runs that anyone else can
-  still have to wait for.
+  still have to wait for, and so does each named start.
+- When a run is named, no other starts, and none does unless the sender is an operator. While the
+  tunnel is free, an operator can name any waiting run that passes nobody over too often. A refused
+  start, named or not, changes nothing. Every start goes through the function that this is proved of.
 - A run is shown as `released` just while it's the one that has been released in the tunnel, with
   the car ready for it.
 - A run is shown with its parts, and a point for each speed in the order requested, with the readings
@@ -197,12 +230,14 @@ values and send their answers is only tested.
 Only tested:
 - That the routes accept what's fair, save what was sent, give a new request the limit in
   `PASS_LIMIT`, and time each waiting request from the car as it is. Generated days of work, with
-  sweeps, corrections, cancellations and restarts, are compared with a model that tries every
-  sequence of steps.
+  sweeps, named starts, corrections, cancellations and restarts, are compared with a model that
+  tries every sequence of steps.
 - That a run shows its sender's name and the right status apart from `released` and `measured`, and
   that a refusal of a set of parts names one that's at fault.
 - That a request gives one speed or a sweep, which runs it may name, the order of the refusals about
   speeds, and the order of `speeds_left`.
+- Which bodies name a run, the order of a named start's refusals, and which request a `pass_limit`
+  message gives.
 - That a run from before there were sweeps opens as one point, using files that the older build wrote.
 - That a description has to give every field, that `needs_mechanic` comes after the other refusals,
   and that a refused description changes nothing.
@@ -215,4 +250,4 @@ Only tested:
   takes 0.4 to 2 s, depending on the machine. Correcting a part that they all name takes about as
   long. When an engineer moves a part to another slot, the whole catalog is read, which adds 0.6 s
   at 100,000 parts (slow/full_catalog.sh). Other writes wait for all of these. Recording a speed of
-  the largest sweep takes a few milliseconds.
+  the largest sweep takes a few milliseconds, as does naming the last run of the largest queue.

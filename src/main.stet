@@ -13,7 +13,11 @@ import ./crew
 import ./refusals
 import ./requests { PassLimit }
 import ./state { admin_role, database }
+import ./tunnel
 import ./workshop
+
+// No route gets around the claims on `workshop.start`.
+claim never uses tunnel.Tunnel.start except [workshop.start]
 
 fn add_routes(edit router: http.Router<Text>) {
   crew.add_routes(edit router)

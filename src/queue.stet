@@ -109,6 +109,6 @@ fn Queue.choose(self, minutes: [Int]) -> Size {
   best
 }
 
-spec fn Queue.can_go_next(self, position: Int) -> Bool {
+pub spec fn Queue.can_go_next(self, position: Int) -> Bool {
   every at in 0..position { @places[at].times_passed < @places[at].pass_limit }
 }

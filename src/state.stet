@@ -336,7 +336,7 @@ spec fn State.job_is_as_requested(self) -> Bool {
 }
 
 // The queue, the tunnel and the outcomes only have stored runs, and none of those twice.
-spec fn State.runs_are_in_one_place(self) -> Bool {
+pub spec fn State.runs_are_in_one_place(self) -> Bool {
   @queue.places.all_distinct(place => place.run)
     and (every place in @queue.places {
       @runs.row(place.run) is not none

@@ -91,6 +91,20 @@ fn start_next(
 }
 
 fn start(edit state: State, tx: Tx, named: Text?) {
+  spec was = old state
+  spec is_operator = was.has_role(tx.user_id, :operator)
+  claim if fails { identical(state, was) }
+
+  // Only an operator names a run, and no other starts in its place.
+  claim if succeeds and named is some(id) { is_operator and state.tunnel.job?.run == id }
+
+  // An operator can name any waiting run that passes nobody over too often.
+  claim if is_operator and was.runs_are_in_one_place() and was.tunnel.job is none {
+    every at, place in was.queue.places {
+      if named == place.run and was.queue.can_go_next(at) { succeeds }
+    }
+  }
+
   access.permit(state, tx, if named is none { :start_changeover } else { :name_run })
   if state.tunnel.job is not none { fail conflict("tunnel_busy", "A run is already under way.") }
 
