@@ -173,61 +173,70 @@ under it.
 
 ## What's proved, and what's tested
 
-Proved for every route, and checked again as each change is saved, except that a count staying within
-its limit is only proved. The proofs assume that the server library and its store work as documented,
+The proofs are about the service's records, which are the catalog and the steps that mechanics
+confirm, and not the real car. They assume that the server library and its store work as documented,
 and that only this service has written the data.
+
+**Proved for every route.** These are also checked as each change is saved, apart from a request's
+count staying within its pass limit.
 - A run is released only when the confirmed parts are exactly the requested ones, and the car doesn't
   change while it's released.
 - No step is accepted that removes a covered part, or fits one under another or into a taken slot,
   going by the catalog at that moment.
 - The parts on the car, and those of each open request, are in the catalog and fit together, even
   after a correction: no two share a slot, and none cover each other in a ring.
-- No change leaves a part covering a slot that no part in the catalog goes in.
-- Only a mechanic puts a part in a slot that no part went in just before. After anyone else's change,
-  each part in the catalog still covers every part that it did.
+- No change makes a part cover a slot that no part goes in. If an older build saved such a cover, it
+  stays until someone corrects it.
+- Only a mechanic puts a part in a slot that no part went in just before, or makes a part stop
+  covering another.
 - A request joins the back of the queue when it's made, and never again. It keeps its place and its
-  limit, and its count goes up by one just when a later run starts. So however long it waits, no
-  more later runs start than its limit allows.
+  pass limit, and is counted as passed over just when a later run starts. So however long it waits,
+  no more later runs start than its limit allows.
 - A request stays in the queue or the tunnel until it's measured or canceled, and no longer.
-- Only a mechanic changes the car or releases a run. Readings are saved only by an operator, and only
-  for the released run. Only an admin gives out roles.
-- Parts are described, and runs are requested, started, handed back and canceled, only by the people
-  that the table above names. Each request is saved under its sender's account.
+- Only a mechanic changes the car or releases a run. Only an operator records readings or hands the
+  car back. Only an admin gives out roles.
+- Only an engineer or a mechanic describes a part, and only a mechanic or an operator starts a run.
+- Only an engineer requests a run, and it's saved under their own account. Only they or an operator
+  can cancel it, and only an operator while it's released.
 - A request and its readings never change once they're saved, and its comparison run exists.
 - A speed gets readings once at most, only if the run asked for it, and only while that run is
   released with exactly its parts on the car.
 - A run ends as measured just when each of its speeds has readings.
 
-Proved of single functions, for the calls that don't panic. That the routes feed them the right
-values and send their answers is only tested.
-- A set of parts is refused just when two share a slot, or some cover each other in a ring.
-- A correction is found to uncover a part just when some part stops covering another, and the part
-  that's named is one that loses a cover.
+**Proved of single functions,** for the calls that don't panic. It's only tested that the routes call
+these with the right values, and send their answers.
+- A set of parts from the catalog is refused just when two share a slot, or some cover each other in
+  a ring.
+- The check on an engineer's correction finds a part that would lose a cover, if there is one, and
+  never one that wouldn't.
 - Each step of a plan is possible when its turn comes, the plan ends with exactly the wanted parts,
   and a wanted part comes off only if it's in the way of another step.
 - A plan's minutes are the sum of its steps' minutes, and no other steps get there sooner.
 - While the mechanics have the car, any possible step is accepted, up to the car's quota, and moves
   just that part. A run whose parts match can be released.
-- Of the requests that can go without passing anyone over too often, the one with the fewest minutes
-  is chosen, or the oldest if they tie. Each choice takes one off the most runs that anyone else can
-  still have to wait for, and so does each named start.
-- When a run is named, no other starts, and none does unless the sender is an operator. While the
-  tunnel is free, an operator can name any waiting run that passes nobody over too often. A refused
-  start, named or not, changes nothing. Every start goes through the function that this is proved of.
+- When the service chooses, it takes the quickest request that passes nobody over too often, or the
+  oldest of those that tie.
+- Each start, chosen or named, brings every waiting request one run closer to the latest turn that it
+  can get.
+- Only an operator can name a run, and no other run starts in its place. While the tunnel is free,
+  they can name any waiting run that passes nobody over too often.
+- A refused start, named or not, changes nothing.
 - A run is shown as `released` just while it's the one that has been released in the tunnel, with
   the car ready for it.
 - A run is shown with its parts, and a point for each speed in the order requested, with the readings
   and the time that were saved for that speed. It's shown as `measured` just when every point has
   readings. Only a single-speed run has a speed and readings outside its points.
-- A point has a difference just when both runs have readings at its speed. That's its reading minus
-  the named run's at that speed, for just the channels that both have.
-- A comparison has a difference only for a single-speed run, once there are readings on both sides.
-  It's taken at the named run's speed if that has just one, and otherwise at the run's own.
+- A point has a difference just when its run and the comparison run both have readings at that speed.
+  It's this run's reading minus the other's, for just the channels that both have.
+- Only a single-speed run also has a difference in its `comparison`, once both sides have readings.
+  Against a sweep, that's the same as its point's. Against another single-speed run, it's there
+  **even if their speeds differ**.
 - Readings are taken for the speed that the operator gave, or for a single-speed run's own if they
-  gave none. A speed is refused just when it's missing from a sweep's readings, wasn't requested or
-  has readings already. The speeds that are left are just those without readings.
+  gave none. They're refused over their speed just when a sweep's give none, or it wasn't requested
+  or has readings already.
+- The speeds that are left are just those without readings.
 
-Only tested:
+**Only tested:**
 - That the routes accept what's fair, save what was sent, give a new request the limit in
   `PASS_LIMIT`, and time each waiting request from the car as it is. Generated days of work, with
   sweeps, named starts, corrections, cancellations and restarts, are compared with a model that
