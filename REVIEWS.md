@@ -51,3 +51,56 @@ All of it was on the built program, and it behaved as documented apart from the 
 - 500 requests of 200 parts, where choosing a run or correcting a part took 0.35 s, and full memory.
 
 I didn't try a full disk, a clock that's set back or a catalog of 100,000 parts.
+
+## 2027-01-07, of eda0934
+This second review looked where the first didn't. I found one small bug, in the log, and none in the
+queue, the steps, releases or readings.
+
+### Bugs
+1. **A token or password that's sent in place of an id reaches the log.** It takes a slip by someone
+   who's signed in, on a route that writes. A login's reply has both an `id` and a `token`, so a
+   script could take the wrong one.
+   - Input: the admin signs in. To give themselves a role, they send `PUT /crew/TOKEN/roles` with
+     `{"roles":["operator"]}`, where TOKEN is the login's `token` and should have been its `id`.
+   - Right answer: 404, with no token in the log. Rule 13 in NOTES.md is "No password or token
+     appears in the log", with no exception.
+   - It did: 404, and logged the whole token, in
+     `audit: attempt … PUT /crew/:id/roles caller … on TOKEN`. I copied it from the log, and
+     `GET /crew` with it got 200. `POST /runs/TOKEN/cancel` logs one too, and
+     `DELETE /crew/eve%20long%20password` logs `"eve~20long~20password"`.
+
+### Gaps for the owner to decide
+I saw each of these too, and the first review doesn't list them.
+- **Canceling and releasing ignore their bodies.** An operator who means to skip one speed sends
+  `{"wind_kph":180}` to `POST /runs/ID/cancel`. That gets 200, and ends the whole sweep for good.
+  `POST /runs/ID/release` with `{"released":false}` releases the run. Should these get 400, as an
+  unknown field does on the routes that take a body?
+- **An `idempotency-key` lasts a day, and README.md gives no limit.** A keyed `POST /runs` that was
+  sent again 26 hours later, on a simulated clock, queued a second run.
+- **An engineer can add a cover that she can't take back.** Eve says that floor-b covers nose, where
+  the bumper goes: 200. A request for both then gets 409 `unbuildable`, and her correction gets 403
+  `needs_mechanic`.
+- **A new part in the wrong slot is accepted, if that slot is in use.** Eve adds floor-c in tail: 201.
+  With it and the bumper on the car, the next changeover begins by removing floor-c. That's another
+  way to the first review's wrong steps.
+- **`GET /healthz` says `ok` while nothing can be saved,** as with a full disk, or after the data
+  folder is moved.
+
+### What I tried
+All of it behaved as documented apart from the above. It was on the built program, but for the last
+line.
+- A catalog of 100,000 parts with 500 of the largest requests waiting: moves, covers, 22 callers at
+  once, paging and a kill. The slowest call by itself took 0.6 s, and the restart 1.6 s.
+- Every page of 210 compared sweeps, at three sizes up to 20 speeds of 500 channels.
+- 30,816 measured runs, which filled 128 MB, and restarts with the same memory, less and more. No
+  run was lost, and each difference was right.
+- Passwords and tokens in queries, headers, field names, malformed bodies and a login's `name`.
+- Odd passwords and settings, admins' names that were used before, readings with exponents or a
+  repeated channel, odd queries and very long ids.
+- A data folder that was copied, moved, removed or replaced while in use. The copy opened, and
+  otherwise writes got 503 within about a second. Copying older files over the live ones went
+  unnoticed until the next start, which refused them as damaged.
+- Data from the first build, with a stray cover and two admins. Two older builds then refused the
+  newer data, and left it whole.
+- In simulation, a full disk partway through a sweep, and a clock set back two days, each with a
+  restart. Nothing was lost or reordered.
