@@ -1936,6 +1936,38 @@ test "every start has the outcome that a plain model gives" (turns: [Turn; 10]) 
   })
 }
 
+// ## Ids in the log
+
+fn token_of(client: TestClient) -> Text {
+  (_, bearer) = client.headers.first_where(((name, _)) => name == "authorization")
+    else panic("the client has logged in")
+  bearer.trim_prefix("Bearer ")
+}
+
+test "a token or a password that's sent in place of an id gets 404, and isn't logged" {
+  with_server(() => {
+    Crew { admin, engineer, mechanic, operator } = set_up_two_cars()
+    change = password_change("eve password", "eve long password")
+    eve = as_user("eve").with_login(engineer.post("/password", change))
+
+    since = scenarios.checkpoint()
+    expect admin.put("/crew/{token_of(admin)}/roles", `{"roles":["operator"]}`).status() == 404
+    expect admin.delete("/crew/{token_of(admin)}").status() == 404
+    expect cancel(eve, token_of(eve)).status() == 404
+    expect mechanic.post("/runs/{token_of(mechanic)}/release", "").status() == 404
+    expect operator.delete("/runs/{token_of(operator)}/release").status() == 404
+    readings = `{"readings":{"drag_n":300}}`
+    expect operator.post("/runs/{token_of(operator)}/readings", readings).status() == 404
+    expect admin.delete("/crew/eve%20long%20password").status() == 404
+    wait(1m)
+
+    for sender in [admin, eve, mechanic, operator] { expect not since.was_logged(token_of(sender)) }
+
+    // Each word is looked for, since the log may escape what's between them.
+    for word in ["eve", "long", "password"] { expect not since.was_logged(word) }
+  })
+}
+
 // ## Failures
 
 // Each call has its own idempotency key, so it's safe to send again.
