@@ -1936,6 +1936,59 @@ test "every start has the outcome that a plain model gives" (turns: [Turn; 10]) 
   })
 }
 
+// ## Every write
+
+// A call that works if it's sent as it is. `id` fills the route's `:id`.
+data Write { sender: TestClient, route: Text, body: Text = "", id: Text = "", status: Int = 200 }
+
+fn Write.send(self) -> Reply {
+  (method, some(path)) = @route.cut(' ') else panic("a route has a method and a path")
+  @sender.call(method, path.replace(":id", @id), @body)
+}
+
+// Uses each route that writes, as the admin adds Ann, she sees two runs through, and she leaves.
+// `send` may try other things first, but has to send the write and return its reply.
+fn use_every_write(admin: TestClient, send: fn(Write) -> Reply) {
+  person = new_person("ann", [])
+  id = work(send, Write { sender: admin, route: "POST /crew", body: person, status: 201 })
+    .text_at("id")
+  roles = `{"roles":["engineer","mechanic","operator"]}`
+  _ = work(send, Write { sender: admin, route: "PUT /crew/:id/roles", body: roles, id })
+  login = `{"name":"ann","password":"ann password"}`
+  sender = as_user("ann")
+    .with_login(work(send, Write { sender: anonymous(), route: "POST /login", body: login }))
+
+  _ = work(send, Write { sender, route: "PUT /parts/wing", body: design("wing", 5), status: 201 })
+  request = Write { sender, route: "POST /runs", body: new_run(["wing"]), status: 201 }
+  (run, spare) = (work(send, request).text_at("id"), work(send, request).text_at("id"))
+  for write in [
+    Write { sender, route: "PUT /parts/wing", body: design("wing", 6) },
+    Write { sender, route: "POST /tunnel/next" },
+    Write { sender, route: "POST /tunnel/steps", body: `{"action":"fit","part":"wing"}` },
+    Write { sender, route: "POST /runs/:id/release", id: run },
+    Write { sender, route: "DELETE /runs/:id/release", id: run },
+    Write { sender, route: "POST /runs/:id/release", id: run },
+    Write { sender, route: "POST /runs/:id/readings", body: `{"readings":{"cd":1}}`, id: run },
+    Write { sender, route: "POST /tunnel/steps", body: `{"action":"remove","part":"wing"}` },
+    Write { sender, route: "POST /runs/:id/cancel", id: spare },
+    Write { sender: log_in("ann"), route: "POST /logout", status: 204 },
+    Write {
+      sender,
+      route: "POST /password",
+      body: password_change("ann password", "wind in wires"),
+    },
+    Write { sender: admin, route: "DELETE /crew/:id", id, status: 204 },
+  ] {
+    _ = work(send, write)
+  }
+}
+
+fn work(send: fn(Write) -> Reply, write: Write) -> Reply {
+  reply = send(write)
+  expect "{write.route}: {reply.status()}" == "{write.route}: {write.status}"
+  reply
+}
+
 // ## Ids in the log
 
 fn token_of(client: TestClient) -> Text {
@@ -1965,6 +2018,66 @@ test "a token or a password that's sent in place of an id gets 404, and isn't lo
 
     // Each word is looked for, since the log may escape what's between them.
     for word in ["eve", "long", "password"] { expect not since.was_logged(word) }
+  })
+}
+
+// Sends a write with `secret` in each place where it might be put by mistake.
+fn Write.misplace(self, secret: Str) {
+  quoted = json.quote(secret)
+  for body in [secret, "\{{quoted}:{quoted}}"] { _ = Write { ..self, body }.send() }
+
+  if @route.contains(":id") {
+    for id in [secret.percent_encode(), "{@id}{secret.percent_encode()}"] {
+      expect Write { ..self, id }.send().status() == 404
+      expect Write { ..self, id, sender: anonymous() }.send().status() == 401
+      _ = Write { ..self, id, body: "\{" }.send()
+    }
+  }
+}
+
+test "no write logs a secret that's in the wrong place, even one that looks like an id" {
+  with_server(() => {
+    admin = log_in("admin")
+
+    // No way of escaping would change these digits, so they're what's looked for.
+    digits = token_of(admin).last_bytes(32)
+    secrets: List<Text> = [token_of(admin), digits, "m{digits}", "é \"{digits}\" ~"]
+    use_every_write(admin, write => {
+      reply = write.send()
+      for secret in secrets { write.misplace(secret) }
+      reply
+    })
+
+    wait(1m)
+    expect scenarios.Checkpoint {}.places_reached(digits).is_empty()
+  })
+}
+
+fn account_id(admin: TestClient, name: Str) -> Text {
+  people = admin.get("/crew")
+  for at in 0..people.int_at("people.size") {
+    if people.text_at("people.{at}.name") == name { return people.text_at("people.{at}.id") }
+  }
+
+  panic("that name has an account")
+}
+
+fn was_logged_together(since: scenarios.Checkpoint, texts: [Str]) -> Bool {
+  since.log_lines().any(line => texts.all(text => line.contains(text)))
+}
+
+test "the log shows who sent each write, and the run or account in its address" {
+  with_server(() => {
+    admin = log_in("admin")
+    use_every_write(admin, write => {
+      since = scenarios.checkpoint()
+      reply = write.send()
+      if write.route != "POST /login" {
+        expect was_logged_together(since, [account_id(admin, write.sender.name), write.id])
+      }
+
+      reply
+    })
   })
 }
 
