@@ -16,7 +16,7 @@
 10. Each slot that a part covers has some part in the catalog that goes in it, so misspelling or renaming a slot can't leave a cover over nothing.
 11. Nobody but a mechanic can open a slot, or make a part stop covering another.
 12. A description that's refused changes nothing: not the catalog, and not my steps.
-13. No password or token appears in the log.
+13. No password or token appears in the log, even one that I send in place of an id.
 14. My run is `measured` just when every speed that I asked for has readings.
 15. When I name a run, no other run starts in its place.
 16. Only an operator can name the run that starts.
@@ -58,6 +58,7 @@
 - The name of a part, a slot or a channel is 1 to 64 of a-z, 0-9, - and _.
 - The quotas are 200 parts on the car or in a request, 20 covered slots for a part, 500 waiting requests, 500 channels for each speed of a run, 2,000 bytes for a note and 100,000 parts in the catalog.
 - Nobody has a quota of their own, since the admin picks the crew. Runs are kept for ever.
+- The log shows the id in a signed-in write's address only if a run or an account has that id when the write arrives, whether or not it's then refused. So it doesn't show it again for a retry of an account's removal.
 - Someone may have several roles. The admin starts with none, and can't remove their own account or a later admin's.
 - The service sends no mail, so if someone forgets their password, the admin removes the account and adds it again. Their earlier runs then no longer count as their own. An admin is replaced by restarting with a new `ADMIN_NAME`, and the new one then removes them.
 - A removed engineer's runs stay, with their name, and an operator can cancel any that are open.

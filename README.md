@@ -29,6 +29,11 @@ get 503. Canceling runs frees nothing, so restart with a higher `STET_MEMORY`, o
 if need be, and send the writes again. A full disk also gives 507, and the log says which it was. In
 that case, make room on `DATA`'s disk.
 
+The log has an `audit: attempt` line for each signed-in write, with a number and the sender's account
+id. If its address names a run or an account, a `target: attempt` line has those and that id too.
+Anything else that's sent as an id is left out, since it may be a token or a password. Both lines
+come before the write, and if that's refused, a later line has its number and the status.
+
 Data from before there were sweeps opens as it is. Back it up first if you may want to go back, since
 the older build can't read the runs that this one saves.
 
@@ -250,8 +255,9 @@ these with the right values, and send their answers.
 - That a run from before there were sweeps opens as one point, using files that the older build wrote.
 - That a description has to give every field, that `needs_mechanic` comes after the other refusals,
   and that a refused description changes nothing.
-- That no password or token reaches the log. The compiler also lets no module but src/main.stet
-  write to the log, though that limit doesn't cover the server library's lines or standard output.
+- That no password or token reaches the log, even in place of an id, and that the log shows a write's
+  sender and its run or account. The compiler also lets no module but src/main.stet write to the log,
+  though that limit doesn't cover the server library's lines or standard output.
 - That no request causes a panic.
 - Signing in, and who may read and manage accounts.
 - Callers who act at the same time, and crashes, power cuts and retries.
