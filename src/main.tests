@@ -1,6 +1,8 @@
 // These tests run the real server on a simulated network, disk and clock.
 import json
+import multipart
 import tasks
+import url
 import server/access_test { Customer }
 import server/request_search
 import server/scenarios { Reply, TestClient, anonymous, as_user, kill, start, wait }
@@ -2078,6 +2080,81 @@ test "the log shows who sent each write, and the run or account in its address" 
 
       reply
     })
+  })
+}
+
+// ## Fields that a write doesn't take
+
+// Requests a sweep of car A and then a run of car B, and returns their ids.
+fn Crew.request_both_cars(self) -> (Text, Text) {
+  sweep = @request_at(car_a, `"sweep_kph":[100,140,180]`).text_at("id")
+  (sweep, @request(car_b))
+}
+
+test "a release, a hand-back and a cancellation take no fields" {
+  with_two_cars(crew => {
+    Crew { admin, mechanic, operator, .. } = crew
+    (first, _) = crew.request_both_cars()
+    expect operator.post("/tunnel/next", "").text_at("run.id") == first
+    release = "/runs/{first}/release"
+    expect bad_input(mechanic.post(release, `{"released":false}`)) == "400 released"
+    for body in [`{`, `[]`, `null`] { expect mechanic.post(release, body).status() == 400 }
+
+    expect crew.show(first).text_at("status") == "changeover"
+    expect mechanic.post(release, `{}`).status() == 200
+    one_speed = `{"wind_kph":180}`
+    expect bad_input(operator.call("DELETE", release, one_speed)) == "400 wind_kph"
+    expect crew.show(first).text_at("status") == "released"
+
+    expect crew.record_at(first, "100").status() == 200
+    expect bad_input(operator.post("/runs/{first}/cancel", one_speed)) == "400 wind_kph"
+    expect crew.speeds_left() == "[140.0,180.0]"
+    expect operator.post("/runs/nope/cancel", one_speed).status() == 400
+    expect cancel(operator, "nope").status() == 404
+
+    since = scenarios.checkpoint()
+    expect cancel(operator, first).status() == 200
+    expect crew.show(first).json_at("points.0.readings.drag") == "300.000000"
+    expect was_logged_together(since, [account_id(admin, "olga"), first, "cancel"])
+  })
+}
+
+test "removing an account and logging out take no fields" {
+  with_server(() => {
+    Crew { admin, engineer, mechanic, .. } = hire_crew()
+    removal = admin.call("DELETE", "/crew/{account_id(admin, "eve")}", `{"roles":["engineer"]}`)
+    expect bad_input(removal) == "400 roles"
+    expect bad_input(mechanic.post("/logout", `{"all":true}`)) == "400 all"
+    for person in [engineer, mechanic] { expect person.get("/tunnel").status() == 200 }
+  })
+}
+
+type Encoding = json | url_encoded | multipart
+
+fn log_in_with(fields: [(Text, Text)], encoding: Encoding) -> Reply {
+  match encoding {
+    // A body is read as JSON even if it's labeled as a form, as by `curl -d`.
+    :json => anonymous().post("/login", " {json.encode(Map.of_pairs(fields))}", :form)
+    :url_encoded => {
+      params = fields.map(((name, value)) => url.Param { name, value })
+      anonymous().post("/login", url.build_query(params), :form)
+    }
+    :multipart => {
+      form = multipart.encode(fields.map(((name, value)) => multipart.Part.field(name, value)))
+      anonymous()
+        .with_header("content-type", form.content_type)
+        .call_with_bytes("POST", "/login", form.body)
+    }
+  }
+}
+
+test "a login takes just a name and a password, as JSON or a form" {
+  with_server(() => {
+    encoding = each(Encoding.all)
+    var fields: List<(Text, Text)> = [("name", "admin"), ("password", "admin password")]
+    expect log_in_with(fields, encoding).status() == 200
+    fields.push(("expires_in", "60"))
+    expect bad_input(log_in_with(fields, encoding)) == "400 expires_in"
   })
 }
 
