@@ -1991,6 +1991,38 @@ fn work(send: fn(Write) -> Reply, write: Write) -> Reply {
   reply
 }
 
+// All that the service shows of the crew, the catalog, the car and the runs.
+fn everything_shown(admin: TestClient) -> List<Text> {
+  ["/crew", "/parts", "/tunnel", "/queue", "/runs"].map(path => admin.get(path).body)
+}
+
+// Expects a 400 that changes nothing. That comes after the checks for a sign-in and for an admin,
+// and before those of the crew's roles, of which `guest` has none.
+fn Write.expect_bad_request(self, admin: TestClient, guest: TestClient) -> Reply {
+  before = everything_shown(admin)
+  reply = @send()
+  expect "{@route}: {reply.status()}" == "{@route}: 400"
+  expect Write { ..self, sender: anonymous() }.send().status()
+    == if @route.contains("/login") { 400 } else { 401 }
+  expect Write { ..self, sender: guest }.send().status()
+    == if @route.contains("/crew") { 403 } else { 400 }
+  expect everything_shown(admin) == before
+  reply
+}
+
+// Calls `spoil` with each write, just before that's sent as it should be.
+fn before_every_write(spoil: fn(Write, TestClient, TestClient)) {
+  with_server(() => {
+    admin = log_in("admin")
+    expect admin.post("/crew", new_person("gus", [])).status() == 201
+    guest = log_in("gus")
+    use_every_write(admin, write => {
+      spoil(write, admin, guest)
+      write.send()
+    })
+  })
+}
+
 // ## Ids in the log
 
 fn token_of(client: TestClient) -> Text {
@@ -2155,6 +2187,26 @@ test "a login takes just a name and a password, as JSON or a form" {
     expect log_in_with(fields, encoding).status() == 200
     fields.push(("expires_in", "60"))
     expect bad_input(log_in_with(fields, encoding)) == "400 expires_in"
+  })
+}
+
+fn Write.with_field(self, name: Str, value: Str) -> Write {
+  rest = if @body.is_empty() { "}" } else { ",{@body[1..]}" }
+  Write { ..self, body: "\{{json.quote(name)}:{value}{rest}" }
+}
+
+test "every write refuses a field that it doesn't take, whatever its value" {
+  (name, value) = (each("force", "id", "Name"), each("false", "null", `""`, "[]", `{}`))
+  before_every_write((write, admin, guest) => {
+    refused = write.with_field(name, value).expect_bad_request(admin, guest)
+    expect refused.text_at("error") == "unknown_name" and refused.text_at("field") == name
+  })
+}
+
+test "every write refuses a body that isn't one object" {
+  body = each(`{`, "[]", "null", "0", `""`, " ", `{}{}`, "all=true")
+  before_every_write((write, admin, guest) => {
+    _ = Write { ..write, body }.expect_bad_request(admin, guest)
   })
 }
 
