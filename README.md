@@ -168,6 +168,10 @@ page's `next` as `from`, until there's none. A refusal has an `error` code and a
 `idempotency-key` header to make a write safe to retry. The retry gets the first reply, or 409
 `already_done` if that was over 1 MiB, as it can be for the largest sweeps.
 
+A write refuses a field that it doesn't take with 400, names it in `field`, and changes nothing.
+Canceling, releasing, handing the car back, removing an account and logging out take no fields, so
+send them no body or `{}`.
+
 Engineers can add a part to a slot that's in use, change minutes and add covers. Only a mechanic can
 put a part in a slot that no part goes in yet, or make a part stop covering another, by dropping a
 slot from `covers` or moving the part underneath. An engineer gets 403 `needs_mechanic` for those.

@@ -10,3 +10,7 @@ limits src/main.stet
 
   // Routes are given passwords and tokens, so they can't write to the log.
   only src/main may use Log
+
+  // A route that writes has to be added by `writes.add`, which refuses what it would ignore.
+  only src/writes may use http.Router.writes
+  nobody may use verbs.Verbs.write

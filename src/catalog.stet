@@ -8,6 +8,7 @@ import ./access
 import ./parts { Design, Name }
 import ./refusals { conflict, needs_mechanic }
 import ./state { database, scans_queue, State, uncovered_part }
+import ./writes
 
 const max_parts = 100_000
 
@@ -15,7 +16,7 @@ pub fn add_routes(edit router: http.Router<Text>) {
   router.read("GET /parts", list_parts)
 
   // allow(mass-assignment): a Design is nothing but what its sender says about the part.
-  router.with(scans_queue, group => group.write("PUT /parts/:name", describe_part))
+  router.with(scans_queue, group => writes.add(edit group, "PUT /parts/:name", describe_part))
 }
 
 // The rules only look at the parts that a change touches, so older data may have some of these.

@@ -1,24 +1,27 @@
 // Accounts and their roles. Nobody signs up by themselves: an admin adds each person.
 import error
 import json { Json }
+import multipart
 import settings
+import url
 import server/account
 import server/http { Anyone, Created, NoLimit, Reply, Request, Response, SignedIn, Staff }
 import server/members
 import server/verbs { Verbs }
 import ./state { admin_role, database, Role }
+import ./writes
 
 pub fn add_routes(edit router: http.Router<Text>) {
-  router.write("POST /logout", log_out)
+  writes.add(edit router, "POST /logout", log_out)
   router.read("GET /crew", list_people)
-  router.write("PUT /crew/:id/roles", set_roles)
-  router.write("DELETE /crew/:id", remove_person)
+  writes.add(edit router, "PUT /crew/:id/roles", set_roles)
+  writes.add(edit router, "DELETE /crew/:id", remove_person)
 
   // These hash a password, so they get a longer time limit.
   router.with(members.slow, group => {
-    group.write("POST /login", log_in)
-    group.write("POST /password", change_password)
-    group.write("POST /crew", add_person)
+    writes.add(edit group, "POST /login", log_in)
+    writes.add(edit group, "POST /password", change_password)
+    writes.add(edit group, "POST /crew", add_person)
   })
 }
 
@@ -34,9 +37,29 @@ pub fn add_admin() {
   members.add_admin_from_env("ADMIN_NAME", "ADMIN_PASSWORD", database, rank)
 }
 
-// server/members limits the rate of logins itself.
-fn log_in(_: Anyone<NoLimit>, request: Request) -> Response {
-  members.log_in_by_name(request, database)
+// server/members limits the rate of logins itself, but skips any field that it doesn't know.
+fn log_in(_: Anyone<NoLimit>, request: Request, body: http.Body) -> Response {
+  login = members.login_in(request, "name")
+  for field in field_names(request, body.bytes) {
+    if field is not "name" | "password" {
+      fail error.with_field(error.bad_request("isn't a known field", code: "unknown_name"), field)
+    }
+  }
+
+  members.log_in(request, login, database, (_, member) => member.to_response())
+}
+
+// A login may be JSON, whatever its content type, or either kind of form.
+fn field_names(request: Request, body: [u8]) -> List<Text> {
+  if body.trim_start().starts_with("\{") {
+    return json.decode<Map<Text, json.RawJson>>(body).keys()
+  }
+
+  if request.header("content-type") is some(content_type) and multipart.is_form(content_type) {
+    return multipart.read_fields(content_type, body).map(((name, _)) => name)
+  }
+
+  url.parse_query(body.utf8_lossy()).map(param => param.name)
 }
 
 fn log_out(caller: SignedIn<Text>, request: Request) -> Response {

@@ -2058,13 +2058,15 @@ test "a token or a password that's sent in place of an id gets 404, and isn't lo
 // Sends a write with `secret` in each place where it might be put by mistake.
 fn Write.misplace(self, secret: Str) {
   quoted = json.quote(secret)
-  for body in [secret, "\{{quoted}:{quoted}}"] { _ = Write { ..self, body }.send() }
+  for body in [secret, "\{{quoted}:{quoted}}"] {
+    expect Write { ..self, body }.send().status() == 400
+  }
 
   if @route.contains(":id") {
     for id in [secret.percent_encode(), "{@id}{secret.percent_encode()}"] {
       expect Write { ..self, id }.send().status() == 404
       expect Write { ..self, id, sender: anonymous() }.send().status() == 401
-      _ = Write { ..self, id, body: "\{" }.send()
+      expect Write { ..self, id, body: `{` }.send().status() == 400
     }
   }
 }
@@ -2077,9 +2079,9 @@ test "no write logs a secret that's in the wrong place, even one that looks like
     digits = token_of(admin).last_bytes(32)
     secrets: List<Text> = [token_of(admin), digits, "m{digits}", "é \"{digits}\" ~"]
     use_every_write(admin, write => {
-      reply = write.send()
       for secret in secrets { write.misplace(secret) }
-      reply
+
+      write.send()
     })
 
     wait(1m)

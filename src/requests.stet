@@ -12,6 +12,7 @@ import ./readings { Amount, Readings }
 import ./refusals { bad_field, conflict }
 import ./runs { Note, Outcome, PartNames, Run, Speeds, Sweep, WindSpeed }
 import ./state { database, State }
+import ./writes
 
 const max_waiting = 500
 
@@ -19,10 +20,10 @@ const max_waiting = 500
 pub data PassLimit { times: Size }
 
 pub fn add_routes(edit router: http.Router<Text>) {
-  router.write("POST /runs", request_run)
+  writes.add(edit router, "POST /runs", request_run)
   router.read("GET /runs", list_runs)
   router.read("GET /runs/:id", show_run)
-  router.write("POST /runs/:id/cancel", cancel_run)
+  writes.add(edit router, "POST /runs/:id/cancel", cancel_run)
 }
 
 data NewRun is Json {

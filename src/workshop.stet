@@ -14,15 +14,16 @@ import ./refusals { bad_field, conflict }
 import ./requests { RunView }
 import ./runs { Measurement, Outcome, Run, WindSpeed }
 import ./state { database, scans_queue, State }
+import ./writes
 
 pub fn add_routes(edit router: http.Router<Text>) {
   router.read("GET /tunnel", show_tunnel)
   router.read("GET /queue", show_queue)
-  router.with(scans_queue, group => group.write("POST /tunnel/next", start_next))
-  router.write("POST /tunnel/steps", confirm_step)
-  router.write("POST /runs/:id/release", release)
-  router.write("DELETE /runs/:id/release", hand_back)
-  router.write("POST /runs/:id/readings", record_readings)
+  router.with(scans_queue, group => writes.add(edit group, "POST /tunnel/next", start_next))
+  writes.add(edit router, "POST /tunnel/steps", confirm_step)
+  writes.add(edit router, "POST /runs/:id/release", release)
+  writes.add(edit router, "DELETE /runs/:id/release", hand_back)
+  writes.add(edit router, "POST /runs/:id/readings", record_readings)
 }
 
 data Step is Json { action: Action, part: Name }

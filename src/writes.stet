@@ -1,0 +1,47 @@
+// Every route that writes is added here, so that none goes ahead while ignoring what it was sent.
+import error
+import json { Json }
+import type_parts
+import server/http { Input, Response, Verified }
+
+// Adds a route as the library's `write` does. If the handler takes no body, any but {} gets 400.
+pub fn add<Caller: Verified<Text>, Inputs: record of Input>(
+  edit router: http.Router<Text>,
+  route: Route<Caller, Inputs>,
+  handler: concurrent fn(Caller, ..Inputs) -> Response fails error.Error | json.Error,
+) {
+  from handler
+
+  router.writes(route.planned, call => {
+    if not takes_body<Inputs> and not call.sent().body().is_empty() {
+      _ = call.sent().read<NoFields>()
+    }
+
+    handler(call.verified(), ..call.inputs<Inputs>())
+  })
+}
+
+data NoFields is Json {}
+
+const takes_body<Inputs: record of Input>: Bool = {
+  var is_taken = false
+  for _part<F> in Inputs {
+    if F.source is :body { is_taken = true }
+  }
+
+  is_taken
+}
+
+// A method and a path, as in "POST /runs/:id/cancel", which have to fit the handler's parameters.
+pub type Route<Caller, Inputs> { planned: read http.Planned<http.Writes, Caller> }
+
+pub Route<Caller: Verified<Text>, Inputs: record of Input> is FromLiteral<()> {
+  fn plan(pieces: [Str], _known: [type_parts.Nothing?]) -> http.Planned<http.Writes, Caller>
+      fails type_parts.Refused {
+    http.plan<http.Writes, Text, Caller>(pieces[0], [], http.taken_by<Inputs>)
+  }
+
+  fn fill(planned: http.Planned<http.Writes, Caller>, .._holes: ()) -> Route<Caller, Inputs> {
+    Route { planned }
+  }
+}
