@@ -2212,6 +2212,43 @@ test "every write refuses a body that isn't one object" {
   })
 }
 
+// ## Queries on writes
+
+test "a run that's named in a query starts nothing, and a read still skips what it doesn't know" {
+  with_two_cars(crew => {
+    Crew { engineer, operator, .. } = crew
+    (first, second) = crew.request_both_cars()
+    expect operator.post("/tunnel/next?run={second}", "").status() == 400
+    expect anonymous().post("/tunnel/next?run={second}", "").status() == 401
+    expect operator.post("/tunnel/next?x=1", naming(second)).status() == 400
+    expect operator.get("/tunnel").json_at("run") == "null"
+    expect crew.passes() == [(first, 0), (second, 0)]
+    expect engineer.get("/runs?mine=true&x=1").int_at("runs.size") == 2
+  })
+}
+
+test "a speed or a comparison in a query doesn't cancel, record or request anything" {
+  with_two_cars(crew => {
+    Crew { engineer, operator, .. } = crew
+    (first, second) = crew.request_both_cars()
+    crew.expect_start(first, 0)
+    expect crew.record_at(first, "100").status() == 200
+    expect operator.post("/runs/{first}/cancel?wind_kph=180", "").status() == 400
+    expect operator.post("/runs/nope/cancel?wind_kph=180", "").status() == 400
+    expect crew.speeds_left() == "[140.0,180.0]"
+    expect cancel(operator, first).status() == 200
+
+    crew.expect_start(second, 20)
+    readings = `{"readings":{"drag_n":300}}`
+    expect operator.post("/runs/{second}/readings?wind_kph=180", readings).status() == 400
+    expect fields_of(crew.show(second).json_at("points.0")) == "wind_kph"
+    expect operator.post("/runs/{second}/readings", readings).text_at("status") == "measured"
+
+    expect engineer.post("/runs?compare_to={second}", new_run(car_a)).status() == 400
+    expect crew.passes().is_empty()
+  })
+}
+
 // ## Failures
 
 // Each call has its own idempotency key, so it's safe to send again.
