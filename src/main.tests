@@ -2249,6 +2249,20 @@ test "a speed or a comparison in a query doesn't cancel, record or request anyth
   })
 }
 
+test "every write refuses any query, however it's written" {
+  query = each("x=1", "x", "x=", "=", "&", "?", "%", "%ff", "%20", "mine=true&limit=1")
+  before_every_write((write, admin, guest) => {
+    _ = Write { ..write, route: "{write.route}?{query}" }.expect_bad_request(admin, guest)
+  })
+}
+
+test "every write takes an empty query, and an empty object in place of no body" {
+  with_server(() => use_every_write(log_in("admin"), write => {
+    body: Text = if write.body.is_empty() { `{}` } else { write.body }
+    Write { ..write, route: "{write.route}?", body }.send()
+  }))
+}
+
 // ## Failures
 
 // Each call has its own idempotency key, so it's safe to send again.
