@@ -21,7 +21,7 @@
 15. When I name a run, no other run starts in its place.
 16. Only an operator can name the run that starts.
 17. A start that's refused changes nothing.
-18. A write never goes ahead while ignoring a field that I sent.
+18. A write never goes ahead while ignoring a field or a query that I sent.
 
 ## Other rules
 - Unless an operator names one, the next run is the one with the shortest changeover from the car as it is. Later changeovers and wind speeds aren't considered.
@@ -59,7 +59,8 @@
 - The name of a part, a slot or a channel is 1 to 64 of a-z, 0-9, - and _.
 - The quotas are 200 parts on the car or in a request, 20 covered slots for a part, 500 waiting requests, 500 channels for each speed of a run, 2,000 bytes for a note and 100,000 parts in the catalog.
 - Nobody has a quota of their own, since the admin picks the crew. Runs are kept for ever.
-- A write's 400 for an unknown field comes where a malformed body's does: after a stranger's 401, the 403 on an admin's route and a 413, and before `wrong_role`, a 404 or a 409.
+- A write's 400 for an unknown field or a query comes where a malformed body's does: after a stranger's 401, the 403 on an admin's route and a 413, and before `wrong_role`, a 404 or a 409.
+- A `?` with nothing after it isn't a query. A write that has both a query and a bad body is told of the query.
 - A login may be JSON or a form. One that lacks its name or password is told that before any unknown field, and an unknown field is refused before the password is checked.
 - The log shows the id in a signed-in write's address only if a run or an account has that id when the write arrives, whether or not it's then refused. So it doesn't show it again for a retry of an account's removal.
 - Someone may have several roles. The admin starts with none, and can't remove their own account or a later admin's.

@@ -170,7 +170,8 @@ page's `next` as `from`, until there's none. A refusal has an `error` code and a
 
 A write refuses a field that it doesn't take with 400, names it in `field`, and changes nothing.
 Canceling, releasing, handing the car back, removing an account and logging out take no fields, so
-send them no body or `{}`.
+send them no body or `{}`. No write takes a query, so a POST, PUT or DELETE that has one gets 400 too.
+A read skips any part of its query that it doesn't know.
 
 Engineers can add a part to a slot that's in use, change minutes and add covers. Only a mechanic can
 put a part in a slot that no part goes in yet, or make a part stop covering another, by dropping a
@@ -262,6 +263,7 @@ these with the right values, and send their answers.
 - That no password or token reaches the log, even in place of an id, and that the log shows a write's
   sender and its run or account. The compiler also lets no module but src/main.stet write to the log,
   though that limit doesn't cover the server library's lines or standard output.
+- That each write refuses a query, an unknown field or a malformed body, and then changes nothing.
 - That no request causes a panic.
 - Signing in, and who may read and manage accounts.
 - Callers who act at the same time, and crashes, power cuts and retries.

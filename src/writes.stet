@@ -4,7 +4,8 @@ import json { Json }
 import type_parts
 import server/http { Input, Response, Verified }
 
-// Adds a route as the library's `write` does. If the handler takes no body, any but {} gets 400.
+// Adds a route as the library's `write` does, but a query gets 400. So does any body but {}, if the
+// handler takes none.
 pub fn add<Caller: Verified<Text>, Inputs: record of Input>(
   edit router: http.Router<Text>,
   route: Route<Caller, Inputs>,
@@ -13,12 +14,19 @@ pub fn add<Caller: Verified<Text>, Inputs: record of Input>(
   from handler
 
   router.writes(route.planned, call => {
+    check_no_query(call.request)
     if not takes_body<Inputs> and not call.sent().body().is_empty() {
       _ = call.sent().read<NoFields>()
     }
 
     handler(call.verified(), ..call.inputs<Inputs>())
   })
+}
+
+fn check_no_query(request: http.Request) {
+  if request.target().cut('?') is (_, some(query)) and not query.is_empty() {
+    fail error.bad_request("A write takes no query.")
+  }
 }
 
 data NoFields is Json {}
