@@ -164,9 +164,7 @@ before any later one can.
 
 A run's `status` goes from `queued` to `changeover`, `released` and `measured`, or to `canceled`.
 `/parts` and `/runs` come in pages of `limit` (up to 200), or fewer if the items are large. Pass a
-page's `next` as `from`, until there's none. A refusal has an `error` code and a `message`. Send an
-`idempotency-key` header to make a write safe to retry. The retry gets the first reply, or 409
-`already_done` if that was over 1 MiB, as it can be for the largest sweeps.
+page's `next` as `from`, until there's none. A refusal has an `error` code and a `message`.
 
 A write refuses a field that it doesn't take with 400, names it in `field`, and changes nothing.
 Canceling, releasing, handing the car back, removing an account and logging out take no fields, so
@@ -180,6 +178,25 @@ slot from `covers` or moving the part underneath. An engineer gets 403 `needs_me
 **The service can't see the real car,** so a wrong description that passes these rules still gives
 wrong steps. If a new bumper is described with `covers` of `[]`, the steps will pull the floor from
 under it.
+
+## Retrying a write
+
+Send an `idempotency-key` header, with a new key for each write, to make it safe to retry. The retry
+changes nothing, and gets the first reply, apart from these.
+
+| A retry of | Gets | What to do |
+|-|-|-|
+| `POST /crew` | 409 `already_done`, even if it names someone else | The first person was added. Find their `id` in `GET /crew` |
+| `POST /password` | 401 `bad_key`, since the change ended your token | Log in with the new password. If that's refused, your token had ended before the change, so use the old one |
+| `POST /logout` | 401 `bad_key` | Nothing. You're logged out |
+| `POST /login` | Another `token` | Use it. The first one works too |
+| Any other write, once your token has ended | 401 `bad_key` | Log in, and retry with the same key |
+| A write whose reply wasn't kept | 409 `already_done` | It was saved, so read the result with a `GET` |
+| A write that was refused | Whatever it would get as a new call | Nothing was saved, and the key is still free |
+
+A reply isn't kept if it's over 1 MiB, as it can be for the largest sweeps, or over 2,000 bytes once
+half of the memory limit is in use. A different write under a used key gets 409 `key_reused`.
+`/login`, `/logout` and `/password` don't look at the key, so under a new token each is a new call.
 
 ## What's proved, and what's tested
 

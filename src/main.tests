@@ -2263,6 +2263,80 @@ test "every write takes an empty query, and an empty object in place of no body"
   }))
 }
 
+// ## Retries
+
+fn keyed(client: TestClient, key: Str) -> TestClient { client.with_header("idempotency-key", key) }
+
+test "a retry of adding someone gets already_done, and the list has them once" {
+  with_server(() => {
+    admin = keyed(log_in("admin"), "kim")
+    id = admin.post("/crew", new_person("kim", [])).text_at("id")
+    for name in ["kim", "lee"] {
+      expect refusal(admin.post("/crew", new_person(name, []))) == "409 already_done"
+    }
+
+    expect admin.get("/crew").int_at("people.size") == 2 and account_id(admin, "kim") == id
+  })
+}
+
+test "a retry with a token that has ended fetches nothing, and its owner can log in again" {
+  with_server(() => {
+    operator = keyed(hire_crew().operator, "change")
+    change = password_change("olga password", "wind in wires")
+    expect operator.post("/password", change).status() == 200
+    expect refusal(operator.post("/password", change)) == "401 bad_key"
+
+    renewed = keyed(as_user("olga").with_login(try_log_in("olga", "wind in wires")), "leave")
+    expect renewed.post("/logout", "").status() == 204
+    expect refusal(renewed.post("/logout", "")) == "401 bad_key"
+  })
+}
+
+test "under a new token, a change of password or a logout is a new call, whatever its key" {
+  with_server(() => {
+    first = keyed(log_in("admin"), "change")
+    change = password_change("admin password", "wind in wires")
+    renewed = as_user("admin").with_login(first.post("/password", change))
+    expect refusal(keyed(renewed, "change").post("/password", change)) == "403 bad_password"
+
+    // Once the password is as it was, the first token still can't change it.
+    change_back = password_change("wind in wires", "admin password")
+    expect renewed.post("/password", change_back).status() == 200
+    expect refusal(first.post("/password", change)) == "401 bad_key"
+    for _ in 0..2 {
+      session = keyed(log_in("admin"), "leave")
+      expect session.post("/logout", "").status() == 204 and session.get("/crew").status() == 401
+    }
+
+    expect keyed(log_in("admin"), "change").post("/password", change).status() == 200
+  })
+}
+
+test "a retry of a login gets another token, and both work" {
+  with_server(() => {
+    (client, login) = (keyed(anonymous(), "k"), `{"name":"admin","password":"admin password"}`)
+    sessions = List.filled_by(2, _ => as_user("admin").with_login(client.post("/login", login)))
+    expect token_of(sessions[0]) != token_of(sessions[1])
+    for session in sessions { expect session.get("/crew").status() == 200 }
+  })
+}
+
+test "a key outlasts a change of password, but isn't used up by a refusal" {
+  with_two_cars(crew => {
+    engineer = keyed(crew.engineer, "k")
+    expect engineer.post("/runs?x=1", new_run(car_a)).status() == 400
+    expect refusal(engineer.post("/runs", new_run(["floor-a", "floor-b"]))) == "409 unbuildable"
+    id = engineer.post("/runs", new_run(car_a)).text_at("id")
+    expect refusal(engineer.post("/runs", new_run(car_b))) == "409 key_reused"
+
+    changed = crew.engineer.post("/password", password_change("eve password", "wind in wires"))
+    expect refusal(engineer.post("/runs", new_run(car_a))) == "401 bad_key"
+    renewed = keyed(as_user("eve").with_login(changed), "k")
+    expect renewed.post("/runs", new_run(car_a)).text_at("id") == id
+    expect renewed.get("/queue").int_at("waiting.size") == 1
+  })
+}
+
 // ## Failures
 
 // Each call has its own idempotency key, so it's safe to send again.
@@ -2286,8 +2360,7 @@ fn Crew.calls_for(self, run: Str, is_named: Bool) -> List<(TestClient, Text, Tex
 
 // Records a drag that equals the speed, under a key of its own.
 fn Crew.record_once(self, run: Str, speed: Str) -> Reply {
-  keyed = Crew { ..self, operator: @operator.with_header("idempotency-key", speed) }
-  keyed.record_at(run, speed, "\{\"drag\":{speed}}")
+  Crew { ..self, operator: keyed(@operator, speed) }.record_at(run, speed, "\{\"drag\":{speed}}")
 }
 
 test "whatever fails, acknowledged work is kept, and a retry doesn't pass anyone over twice" {
