@@ -22,6 +22,7 @@
 16. Only an operator can name the run that starts.
 17. A start that's refused changes nothing.
 18. A write never goes ahead while ignoring a field or a query that I sent.
+19. Within a day, a retry with the same key never repeats a change to the crew, the catalog, the car or the runs.
 
 ## Other rules
 - Unless an operator names one, the next run is the one with the shortest changeover from the car as it is. Later changeovers and wind speeds aren't considered.

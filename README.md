@@ -181,8 +181,8 @@ under it.
 
 ## Retrying a write
 
-Send an `idempotency-key` header, with a new key for each write, to make it safe to retry. The retry
-changes nothing, and gets the first reply, apart from these.
+Send an `idempotency-key` header, with a new key for each write, to make it safe to retry for one
+day. The retry doesn't repeat the change, and gets the first reply, apart from these.
 
 | A retry of | Gets | What to do |
 |-|-|-|
@@ -197,6 +197,10 @@ changes nothing, and gets the first reply, apart from these.
 A reply isn't kept if it's over 1 MiB, as it can be for the largest sweeps, or over 2,000 bytes once
 half of the memory limit is in use. A different write under a used key gets 409 `key_reused`.
 `/login`, `/logout` and `/password` don't look at the key, so under a new token each is a new call.
+
+**A key lasts 24 hours from the write that used it,** and retries don't extend that. After that, the
+same call is a new write, so a late `POST /runs` queues a second run. Before you retry that late,
+check whether the first one was saved, as with `GET /runs?mine=true`.
 
 ## What's proved, and what's tested
 
@@ -283,7 +287,7 @@ these with the right values, and send their answers.
 - That each write refuses a query, an unknown field or a malformed body, and then changes nothing.
 - That no request causes a panic.
 - Signing in, and who may read and manage accounts.
-- Callers who act at the same time, and crashes, power cuts and retries.
+- Callers who act at the same time, and crashes, power cuts and retries, including a key's one day.
 - The quotas, and the largest sizes. With 500 requests of 200 parts waiting, choosing the next run
   takes 0.4 to 2 s, depending on the machine. Correcting a part that they all name takes about as
   long. When an engineer moves a part to another slot, the whole catalog is read, which adds 0.6 s

@@ -2337,6 +2337,53 @@ test "a key outlasts a change of password, but isn't used up by a refusal" {
   })
 }
 
+test "a key lasts a day from its first use, and then makes a new request" {
+  with_two_cars(crew => {
+    retrying = Crew { ..crew, engineer: keyed(crew.engineer, "k") }
+    first = retrying.request_at(car_a, `"wind_kph":120`)
+    expect first.status() == 201
+    wait(23h)
+    expect retrying.request_at(car_a, `"wind_kph":120`).text_at("id") == first.text_at("id")
+    expect crew.passes().size == 1
+
+    wait(3h)
+    late = retrying.request_at(car_a, `"wind_kph":120`)
+    expect late.status() == 201 and late.text_at("id") != first.text_at("id")
+    expect crew.passes().size == 2
+  })
+}
+
+// Sends a write again, and expects the answer that README.md gives.
+fn Write.expect_retry(self, first: Reply) {
+  again = @send()
+  match @route {
+    "POST /crew" => expect refusal(again) == "409 already_done"
+    "POST /password" | "POST /logout" => expect refusal(again) == "401 bad_key"
+    "POST /login" => expect again.text_at("token") != first.text_at("token")
+    else => expect again.status() == first.status() and again.body == first.body
+  }
+}
+
+test "until its day is up, no retry of any write changes anything, even after a crash" {
+  with_server(() => {
+    admin = log_in("admin")
+    delay = each(0s, 23h + 59m)
+    var count = 0
+    use_every_write(admin, plain => {
+      count += 1
+      write = Write { ..plain, sender: keyed(plain.sender, "key-{count}") }
+      first = write.send()
+      shown = everything_shown(admin)
+      wait(delay)
+      kill()
+      start([])
+      write.expect_retry(first)
+      expect everything_shown(admin) == shown
+      first
+    })
+  })
+}
+
 // ## Failures
 
 // Each call has its own idempotency key, so it's safe to send again.
