@@ -1,8 +1,5 @@
 # Notes
 
-## Open questions
-- Should an operator be able to name a run past a request that has used up its passes? The ticket for naming a run doesn't mention the limit, and SPEC.md and rule 4 allow no exception. So for now a named start counts as a pass, and one that would break a limit gets 409 `pass_limit`. The cost is that a request with no passes left has to run or be canceled before any later one, even if its part is still in the paint shop. With `PASS_LIMIT=0`, only the oldest can be named.
-
 ## Rules that must always hold
 1. A run is released only when the confirmed parts match its request exactly, and the car can't change while it's released.
 2. No step removes a part while another still covers it, or fits a part under another or into a slot that's taken.
@@ -28,6 +25,7 @@
 - Unless an operator names one, the next run is the one with the shortest changeover from the car as it is. Later changeovers and wind speeds aren't considered.
 - A request may be passed over three times, unless the `PASS_LIMIT` setting says otherwise. It keeps the limit that it was made under.
 - A request is passed over when a later one starts its changeover, whether it was chosen or named. That still counts if the later one is then canceled.
+- Nobody may name a run past a request that has no passes left, so that one has to start or be canceled first. With `PASS_LIMIT=0`, only the oldest can be named.
 - A call that names a run is refused, in this order, with 403 `wrong_role` for anyone but an operator, 409 `tunnel_busy`, 400 with `field` "run" for an id that isn't a run's, 409 `not_waiting` for a run that has ended, and 409 `pass_limit` if an earlier request has no passes left. That message gives the oldest such request, which can itself be named.
 - No body, `{}` or a null `run` names no run, but "" is an id that isn't a run's. A malformed body, an unknown field or a `run` that isn't text gets its 400 before the role is checked.
 - A request lists the whole car, so a fitted part that it leaves out comes off.
