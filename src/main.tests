@@ -1,4 +1,5 @@
 // These tests run the real server on a simulated network, disk and clock.
+import io
 import json
 import multipart
 import tasks
@@ -131,6 +132,28 @@ fn cancel(client: TestClient, run: Str) -> Reply { client.post("/runs/{run}/canc
 fn steps_in(tunnel: Reply) -> List<Text> {
   List.filled_by(tunnel.int_at("steps.size"), at => {
     "{tunnel.text_at("steps.{at}.action")} {tunnel.text_at("steps.{at}.part")}"
+  })
+}
+
+// ## Starting up
+
+test "anyone can ask whether the service is up" {
+  with_server(() => {
+    health = anonymous().get("/healthz")
+    expect health.status() == 200 and health.body == "ok"
+  })
+}
+
+test "a bad PASS_LIMIT stops the service before it makes a data folder" {
+  setting = "PASS_LIMIT={each("-1", "three")}"
+  scenarios.run(main, autostart: false, settings: ["DATA=fresh", setting], () => {
+    ended = scenarios.run_command("")
+    expect ended.exit_code == 2
+    expect ended.stderr.contains("PASS_LIMIT has to be an integer from 0 to 1000000")
+    expect not io.list_names(".").has("fresh")
+
+    start(["PASS_LIMIT=3"])
+    expect io.list_names(".").has("fresh")
   })
 }
 
@@ -1160,6 +1183,21 @@ test "a correction changes the steps of the changeover in progress" {
   })
 }
 
+test "a correction leaves a released run as it is" {
+  with_server(() => {
+    crew = set_up_two_cars()
+    (run, _) = (crew.request(car_a), crew.request(car_a))
+    expect crew.finish_changeover(crew.operator.post("/tunnel/next", "")) == run
+    slower = `{"slot":"nose","covers":["floor"],"fit_minutes":5,"remove_minutes":9}`
+    expect crew.engineer.put("/parts/bumper", slower).status() == 200
+
+    expect crew.show(run).text_at("status") == "released"
+    crew.expect_steps([], 0)
+    expect bad_input(crew.step("fit", "anchor")) == "400 part"
+    expect refusal(crew.step("fit", "floor-b")) == "409 released"
+  })
+}
+
 test "a correction can't make the car or an open request impossible" {
   with_crew(crew => {
     crew.fit_all(["floor-a", "bumper"])
@@ -1402,6 +1440,29 @@ test "a value just past its limit is refused" {
     for bad in [json.encode(channels), `{"cd":1000000000.000001}`, `{"cd":-1000000000.000001}`] {
       expect crew.record(run, bad).status() == 400
     }
+  })
+}
+
+test "a page has 1 to 200 items" {
+  with_crew(Crew { engineer, .. } => {
+    for path in ["/parts", "/runs"] {
+      expect bad_input(engineer.get("{path}?limit=0")) == "400 limit"
+      expect bad_input(engineer.get("{path}?limit=201")) == "400 limit"
+      expect engineer.get("{path}?limit=200").status() == 200
+    }
+  })
+}
+
+fn run_with_note(note: Str) -> Text {
+  json.object().put("parts", car_a).put("wind_kph", 140).put("note", note).finish()
+}
+
+test "a note's limit is in bytes, and one that's at the limit is shown whole" {
+  with_crew(Crew { engineer, .. } => {
+    expect bad_input(engineer.post("/runs", run_with_note("é".repeat(1_001)))) == "400 note"
+    longest = "é".repeat(1_000)
+    accepted = engineer.post("/runs", run_with_note(longest))
+    expect accepted.status() == 201 and accepted.text_at("note") == longest
   })
 }
 
@@ -2117,6 +2178,22 @@ test "the log shows who sent each write, and the run or account in its address" 
   })
 }
 
+test "a write that's refused is logged with its sender and its run, and then with its status" {
+  with_crew(crew => {
+    ed = hire(crew.admin, "ed", "engineer")
+    run = crew.request(car_a)
+    since = scenarios.checkpoint()
+    expect refusal(cancel(ed, run)) == "403 wrong_role"
+    wait(1m)
+
+    lines = since.log_lines()
+    at = lines.find_where(line => line.contains("target: attempt ")) else panic("it's logged")
+    expect lines[at].contains("caller {account_id(crew.admin, "ed")} on {run}")
+    attempt = lines[at].cut_text("attempt ").1?.words().first() else panic("it has a number")
+    expect lines[at + 1..].any(line => line.words().has(attempt) and line.words().has("403"))
+  })
+}
+
 // ## Fields that a write doesn't take
 
 // Requests a sweep of car A and then a run of car B, and returns their ids.
@@ -2192,6 +2269,16 @@ test "a login takes just a name and a password, as JSON or a form" {
   })
 }
 
+test "a login is refused for no password, then for an unknown field, and then for a wrong one" {
+  with_crew(_ => {
+    stranger = anonymous()
+    expect refusal(stranger.post("/login", `{"name":"eve","remember":true}`)) == "400 bad_password"
+    unknown = stranger.post("/login", `{"name":"eve","remember":true,"password":"wrong password"}`)
+    expect refusal(unknown) == "400 unknown_name" and unknown.text_at("field") == "remember"
+    expect try_log_in("eve", "wrong password").status() == 401
+  })
+}
+
 fn Write.with_field(self, name: Str, value: Str) -> Write {
   rest = if @body.is_empty() { "}" } else { ",{@body[1..]}" }
   Write { ..self, body: "\{{json.quote(name)}:{value}{rest}" }
@@ -2253,6 +2340,20 @@ test "every write refuses any query, however it's written" {
   query = each("x=1", "x", "x=", "=", "&", "?", "%", "%ff", "%20", "mine=true&limit=1")
   before_every_write((write, admin, guest) => {
     _ = Write { ..write, route: "{write.route}?{query}" }.expect_bad_request(admin, guest)
+  })
+}
+
+test "a write is refused for its size, then for a query, and then for an unknown field" {
+  with_crew(Crew { engineer, .. } => {
+    forced = `{"parts":["floor-a","bumper"],"wind_kph":140,"force":true}`
+    expect bad_input(engineer.post("/runs", forced)) == "400 force"
+    for body in [Text(forced), new_run(car_a).pad_end(65_536)] {
+      refused = engineer.post("/runs?x=1", body)
+      expect refused.status() == 400 and refused.text_at("message") == "A write takes no query."
+      expect fields_of(refused.body) == "error message"
+    }
+
+    expect refusal(engineer.post("/runs?x=1", new_run(car_a).pad_end(65_537))) == "413 too_large"
   })
 }
 
@@ -2318,6 +2419,19 @@ test "a retry of a login gets another token, and both work" {
     sessions = List.filled_by(2, _ => as_user("admin").with_login(client.post("/login", login)))
     expect token_of(sessions[0]) != token_of(sessions[1])
     for session in sessions { expect session.get("/crew").status() == 200 }
+  })
+}
+
+test "two engineers who use the same key each get a run of their own" {
+  with_crew(crew => {
+    var waiting = List<(Text, Int)>()
+    for sender in [crew.engineer, hire(crew.admin, "ed", "engineer")] {
+      reply = keyed(sender, "k").post("/runs", new_run(car_a))
+      expect reply.status() == 201 and reply.text_at("engineer") == sender.name
+      waiting.push((reply.text_at("id"), 0))
+    }
+
+    expect waiting[0] != waiting[1] and crew.passes() == waiting
   })
 }
 
