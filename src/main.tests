@@ -9,130 +9,20 @@ import server/request_search
 import server/scenarios { Reply, TestClient, anonymous, as_user, kill, start, wait }
 import ./parts { Name, Part }
 import ./samples { shortest_times, SmallMinutes }
+import ./scenes/helpers {
+  account_id, bad_input, cancel, car_a, car_b, Crew, design, everything_shown, fields_of, hire,
+  hire_crew, keyed, log_in, naming, new_comparison, new_person, new_run, password_change, refusal,
+  set_up, set_up_two_cars, steps_in, token_of, try_log_in, under_bumper, use_every_write,
+  was_logged_together, with_crew, with_floor_swap, with_two_cars, Write,
+}
 
 with scenarios
 
-const admin_settings: List<Text> = ["ADMIN_NAME=admin", "ADMIN_PASSWORD=admin password"]
-
-fn with_server(scene: fn()) { scenarios.run(main, settings: admin_settings, scene) }
-
-fn try_log_in(name: Str, password: Str) -> Reply {
-  anonymous().post("/login", json.object().put("name", name).put("password", password).finish())
-}
-
-fn log_in(name: Str) -> TestClient {
-  as_user(name).with_login(try_log_in(name, "{name} password"))
-}
-
-fn new_person(name: Str, roles: List<Text>) -> Text {
-  json.object().put("name", name).put("password", "{name} password").put("roles", roles).finish()
-}
-
-fn hire(admin: TestClient, name: Str, role: Str) -> TestClient {
-  expect admin.post("/crew", new_person(name, [role])).status() == 201
-  log_in(name)
-}
-
-// Each part takes as long to remove as to fit.
-fn design(slot: Str, minutes: Int, covers: List<Text> = []) -> Text {
-  json.object()
-    .put("slot", slot)
-    .put("covers", covers)
-    .put("fit_minutes", minutes)
-    .put("remove_minutes", minutes)
-    .finish()
-}
-
-data Crew { admin: TestClient, engineer: TestClient, mechanic: TestClient, operator: TestClient }
-
-// Adds one person in each role.
-fn hire_crew() -> Crew {
-  admin = log_in("admin")
-  Crew {
-    admin,
-    engineer: hire(admin, "eve", "engineer"),
-    mechanic: hire(admin, "max", "mechanic"),
-    operator: hire(admin, "olga", "operator"),
-  }
-}
-
-// Adds a crew, and a catalog in which a splitter covers the bumper, which covers the floor.
-fn set_up() -> Crew {
-  crew = hire_crew()
-  for (name, body) in [
-    ("floor-a", design("floor", 20)),
-    ("floor-b", design("floor", 20)),
-    ("bumper", design("nose", 10, ["floor"])),
-    ("splitter", design("lip", 3, ["nose"])),
-    ("wing-a", design("wing", 5)),
-    ("wing-b", design("wing", 5)),
-  ] {
-    expect crew.mechanic.put("/parts/{name}", body).status() == 201
-  }
-
-  crew
-}
-
-fn with_crew(scene: fn(Crew)) { with_server(() => scene(set_up())) }
-
-// The status and the error code, as in "409 covered".
-fn refusal(reply: Reply) -> Text { "{reply.status()} {reply.text_at("error")}" }
-
-fn Crew.step(self, action: Str, part: Str) -> Reply {
-  @mechanic.post("/tunnel/steps", json.object().put("action", action).put("part", part).finish())
-}
-
-fn Crew.fit_all(self, parts: [Str]) {
-  for part in parts { expect @step("fit", part).status() == 200 }
-}
-
-fn new_run(parts: List<Text>) -> Text {
-  json.object().put("parts", parts).put("wind_kph", 140).finish()
-}
-
-fn new_comparison(parts: List<Text>, other: Str) -> Text {
-  json.object().put("parts", parts).put("wind_kph", 100).put("compare_to", other).finish()
-}
-
-// Returns the run's id.
-fn Crew.request(self, parts: List<Text>) -> Text {
-  @engineer.post("/runs", new_run(parts)).text_at("id")
-}
-
-fn Crew.next(self) -> Reply { @mechanic.post("/tunnel/next", "") }
-
-fn Crew.release(self, run: Str) -> Reply { @mechanic.post("/runs/{run}/release", "") }
-
-fn Crew.record(self, run: Str, readings: Str = `{"drag_n":300}`) -> Reply {
-  @operator.post("/runs/{run}/readings", "\{\"readings\":{readings}}")
-}
-
-// Starts the next run, follows its steps and releases it. Returns its id.
-fn Crew.prepare_next(self) -> Text { @finish_changeover(@next()) }
-
-fn Crew.finish_changeover(self, tunnel: Reply) -> Text {
-  for at in 0..tunnel.int_at("steps.size") {
-    expect @mechanic.post("/tunnel/steps", tunnel.json_at("steps.{at}")).status() == 200
-  }
-
-  run = tunnel.text_at("run.id")
-  expect @release(run).status() == 200
-  run
-}
-
-fn Crew.run_next(self, readings: Str = `{"drag_n":300}`) -> Text {
-  run = @prepare_next()
-  expect @record(run, readings).status() == 200
-  run
-}
-
-fn cancel(client: TestClient, run: Str) -> Reply { client.post("/runs/{run}/cancel", "") }
-
-// The steps in a view of the tunnel, as in "remove bumper".
-fn steps_in(tunnel: Reply) -> List<Text> {
-  List.filled_by(tunnel.int_at("steps.size"), at => {
-    "{tunnel.text_at("steps.{at}.action")} {tunnel.text_at("steps.{at}.part")}"
-  })
+// Starts a new server, whose only account is the admin's, and runs a scene on it.
+pub fn with_server(pass_limit: Int? = none, scene: fn()) {
+  var variables: List<Text> = ["ADMIN_NAME=admin", "ADMIN_PASSWORD=admin password"]
+  if pass_limit is some(limit) { variables.push("PASS_LIMIT={limit}") }
+  scenarios.run(main, settings: variables, scene)
 }
 
 // ## Starting up
@@ -290,10 +180,6 @@ test "people change their own password, and log out" {
     expect admin.post("/logout", "").status() == 204
     expect admin.get("/crew").status() == 401
   })
-}
-
-fn password_change(old_password: Str, new_password: Str) -> Text {
-  json.object().put("old_password", old_password).put("new_password", new_password).finish()
 }
 
 test "no password or token reaches the log, from a call that's accepted or refused" {
@@ -574,7 +460,7 @@ test "the operator records a released run's readings once, which frees the tunne
 
 test "a slow request goes once it has been passed over the set number of times" {
   limit = each(0, 2)
-  scenarios.run(main, settings: admin_settings + ["PASS_LIMIT={limit}"], () => {
+  with_server(pass_limit: limit, () => {
     crew = set_up()
     slow = crew.request(["floor-a"])
     for _ in 0..limit {
@@ -612,58 +498,6 @@ test "the difference appears once both runs are measured, even if the baseline g
 }
 
 // ## Sweeps
-
-const car_a: List<Text> = ["floor-a", "bumper"]
-const car_b: List<Text> = ["floor-b", "bumper"]
-
-// Car A is fitted, and each step takes 5 minutes.
-fn set_up_two_cars() -> Crew {
-  crew = hire_crew()
-  for (name, body) in [
-    ("floor-a", design("floor", 5)),
-    ("floor-b", design("floor", 5)),
-    ("bumper", design("nose", 5, ["floor"])),
-  ] {
-    expect crew.mechanic.put("/parts/{name}", body).status() == 201
-  }
-
-  crew.fit_all(car_a)
-  crew
-}
-
-// A request may be passed over once.
-fn with_two_cars(scene: fn(Crew)) {
-  scenarios.run(main, settings: admin_settings + ["PASS_LIMIT=1"], () => scene(set_up_two_cars()))
-}
-
-// `speeds` is a part of the body, as in `"wind_kph":140`.
-fn Crew.request_at(self, parts: List<Text>, speeds: Str, other: Text? = none) -> Reply {
-  compared = if other is some(id) { ",\"compare_to\":\"{id}\"" } else { "" }
-  @engineer.post("/runs", "\{\"parts\":{json.encode(parts)},{speeds}{compared}}")
-}
-
-fn Crew.record_at(self, run: Str, speed: Str, readings: Str = `{"drag":300}`) -> Reply {
-  @operator.post("/runs/{run}/readings", "\{\"wind_kph\":{speed},\"readings\":{readings}}")
-}
-
-fn Crew.show(self, run: Str) -> Reply { @engineer.get("/runs/{run}") }
-
-fn Crew.speeds_left(self) -> Text { @operator.get("/tunnel").json_at("speeds_left") }
-
-// As `prepare_next`, but it also checks the changeover's minutes.
-fn Crew.expect_start(self, run: Str, minutes: Int) {
-  tunnel = @next()
-  expect tunnel.text_at("run.id") == run and tunnel.int_at("minutes") == minutes
-  expect @finish_changeover(tunnel) == run
-}
-
-// The status and the field, as in "400 wind_kph".
-fn bad_input(reply: Reply) -> Text { "{reply.status()} {reply.text_at("field")}" }
-
-// The names of a JSON object's fields, so that a test sees any that's null or shouldn't be there.
-fn fields_of(object: Str) -> Text {
-  json.decode<Map<Text, json.RawJson>>(object).keys().join(" ")
-}
 
 fn sweep_of(count: Int) -> Text { "\"sweep_kph\":{json.encode(List.filled_by(count, n => n))}" }
 
@@ -893,18 +727,6 @@ test "having no shared speed is the last reason to refuse a request" {
 
 // ## Naming the next run
 
-fn naming(run: Str) -> Text { json.object().put("run", run).finish() }
-
-fn Crew.name(self, run: Str) -> Reply { @operator.post("/tunnel/next", naming(run)) }
-
-// Each waiting request, and how often it has been passed over.
-fn Crew.passes(self) -> List<(Text, Int)> {
-  queue = @engineer.get("/queue")
-  List.filled_by(queue.int_at("waiting.size"), at => {
-    (queue.text_at("waiting.{at}.run"), queue.int_at("waiting.{at}.times_passed"))
-  })
-}
-
 // Asks for a start, and expects that to change nothing.
 fn Crew.refused_start(self, sender: TestClient, body: Str) -> Reply {
   paths = ["/tunnel", "/queue", "/runs"]
@@ -1015,7 +837,7 @@ test "a slip in naming a run doesn't start the service's choice" {
 
 test "a run can't be named past a request that's out of passes, until that one has left" {
   limit = each(0, 1, 3)
-  scenarios.run(main, settings: admin_settings + ["PASS_LIMIT={limit}"], () => {
+  with_server(pass_limit: limit, () => {
     crew = set_up_two_cars()
     (older, slow) = (crew.request(car_b), crew.request(car_b))
 
@@ -1271,33 +1093,6 @@ test "when a slot is covered just as its last part leaves, only one succeeds" {
 }
 
 // ## Slips in a description
-
-const under_bumper: List<Text> = ["remove bumper", "remove floor-a", "fit floor-b", "fit bumper"]
-
-// Starts a changeover from floor-a to floor-b, under a bumper. Each step takes 5 minutes.
-fn with_floor_swap(scene: fn(Crew)) {
-  with_server(() => {
-    crew = hire_crew()
-    for (name, body) in [
-      ("floor-a", design("floor", 5)),
-      ("floor-b", design("floor", 5)),
-      ("wing", design("tail", 5)),
-      ("bumper", design("nose", 5, ["floor"])),
-    ] {
-      expect crew.mechanic.put("/parts/{name}", body).status() == 201
-    }
-
-    crew.fit_all(["floor-a", "bumper"])
-    _ = crew.request(["floor-b", "bumper"])
-    expect steps_in(crew.next()) == under_bumper
-    scene(crew)
-  })
-}
-
-fn Crew.expect_steps(self, steps: [Text], minutes: Int) {
-  tunnel = @mechanic.get("/tunnel")
-  expect steps_in(tunnel) == steps and tunnel.int_at("minutes") == minutes
-}
 
 test "a description that leaves out its covers is refused, and the floor stays covered" {
   with_floor_swap(crew => {
@@ -1916,7 +1711,7 @@ test "every action has the outcome that a plain model gives" (
   actions: Actions,
 ) {
   set_time_limit(5m)
-  scenarios.run(main, settings: admin_settings + ["PASS_LIMIT={limit}"], () => {
+  with_server(pass_limit: limit, () => {
     crew = set_up()
     catalog = [
       samples.bumper,
@@ -2001,62 +1796,6 @@ test "every start has the outcome that a plain model gives" (turns: [Turn; 10]) 
 
 // ## Every write
 
-// A call that works if it's sent as it is. `id` fills the route's `:id`.
-data Write { sender: TestClient, route: Text, body: Text = "", id: Text = "", status: Int = 200 }
-
-fn Write.send(self) -> Reply {
-  (method, some(path)) = @route.cut(' ') else panic("a route has a method and a path")
-  @sender.call(method, path.replace(":id", @id), @body)
-}
-
-// Uses each route that writes, as the admin adds Ann, she sees two runs through, and she leaves.
-// `send` may try other things first, but has to send the write and return its reply.
-fn use_every_write(admin: TestClient, send: fn(Write) -> Reply) {
-  person = new_person("ann", [])
-  id = work(send, Write { sender: admin, route: "POST /crew", body: person, status: 201 })
-    .text_at("id")
-  roles = `{"roles":["engineer","mechanic","operator"]}`
-  _ = work(send, Write { sender: admin, route: "PUT /crew/:id/roles", body: roles, id })
-  login = `{"name":"ann","password":"ann password"}`
-  sender = as_user("ann")
-    .with_login(work(send, Write { sender: anonymous(), route: "POST /login", body: login }))
-
-  _ = work(send, Write { sender, route: "PUT /parts/wing", body: design("wing", 5), status: 201 })
-  request = Write { sender, route: "POST /runs", body: new_run(["wing"]), status: 201 }
-  (run, spare) = (work(send, request).text_at("id"), work(send, request).text_at("id"))
-  for write in [
-    Write { sender, route: "PUT /parts/wing", body: design("wing", 6) },
-    Write { sender, route: "POST /tunnel/next" },
-    Write { sender, route: "POST /tunnel/steps", body: `{"action":"fit","part":"wing"}` },
-    Write { sender, route: "POST /runs/:id/release", id: run },
-    Write { sender, route: "DELETE /runs/:id/release", id: run },
-    Write { sender, route: "POST /runs/:id/release", id: run },
-    Write { sender, route: "POST /runs/:id/readings", body: `{"readings":{"cd":1}}`, id: run },
-    Write { sender, route: "POST /tunnel/steps", body: `{"action":"remove","part":"wing"}` },
-    Write { sender, route: "POST /runs/:id/cancel", id: spare },
-    Write { sender: log_in("ann"), route: "POST /logout", status: 204 },
-    Write {
-      sender,
-      route: "POST /password",
-      body: password_change("ann password", "wind in wires"),
-    },
-    Write { sender: admin, route: "DELETE /crew/:id", id, status: 204 },
-  ] {
-    _ = work(send, write)
-  }
-}
-
-fn work(send: fn(Write) -> Reply, write: Write) -> Reply {
-  reply = send(write)
-  expect "{write.route}: {reply.status()}" == "{write.route}: {write.status}"
-  reply
-}
-
-// All that the service shows of the crew, the catalog, the car and the runs.
-fn everything_shown(admin: TestClient) -> List<Text> {
-  ["/crew", "/parts", "/tunnel", "/queue", "/runs"].map(path => admin.get(path).body)
-}
-
 // Expects a 400 that changes nothing. That comes after the checks for a sign-in and for an admin,
 // and before those of the crew's roles, of which `guest` has none.
 fn Write.expect_bad_request(self, admin: TestClient, guest: TestClient) -> Reply {
@@ -2085,12 +1824,6 @@ fn before_every_write(spoil: fn(Write, TestClient, TestClient)) {
 }
 
 // ## Ids in the log
-
-fn token_of(client: TestClient) -> Text {
-  (_, bearer) = client.headers.first_where(((name, _)) => name == "authorization")
-    else panic("the client has logged in")
-  bearer.trim_prefix("Bearer ")
-}
 
 test "a token or a password that's sent in place of an id gets 404, and isn't logged" {
   with_server(() => {
@@ -2148,19 +1881,6 @@ test "no write logs a secret that's in the wrong place, even one that looks like
     wait(1m)
     expect scenarios.Checkpoint {}.places_reached(digits).is_empty()
   })
-}
-
-fn account_id(admin: TestClient, name: Str) -> Text {
-  people = admin.get("/crew")
-  for at in 0..people.int_at("people.size") {
-    if people.text_at("people.{at}.name") == name { return people.text_at("people.{at}.id") }
-  }
-
-  panic("that name has an account")
-}
-
-fn was_logged_together(since: scenarios.Checkpoint, texts: [Str]) -> Bool {
-  since.log_lines().any(line => texts.all(text => line.contains(text)))
 }
 
 test "the log shows who sent each write, and the run or account in its address" {
@@ -2365,8 +2085,6 @@ test "every write takes an empty query, and an empty object in place of no body"
 }
 
 // ## Retries
-
-fn keyed(client: TestClient, key: Str) -> TestClient { client.with_header("idempotency-key", key) }
 
 test "a retry of adding someone gets already_done, and the list has them once" {
   with_server(() => {

@@ -1,0 +1,322 @@
+// The helpers that scenes share. One that only a single subject needs is in that subject's file.
+import json
+import server/scenarios { Reply, TestClient, anonymous, as_user }
+import ../main { with_server }
+
+// ## Replies
+
+// The status and the error code, as in "409 covered".
+pub fn refusal(reply: Reply) -> Text { "{reply.status()} {reply.text_at("error")}" }
+
+// The status and the field, as in "400 wind_kph".
+pub fn bad_input(reply: Reply) -> Text { "{reply.status()} {reply.text_at("field")}" }
+
+// The names of a JSON object's fields, so that a test sees any that's null or shouldn't be there.
+pub fn fields_of(object: Str) -> Text {
+  json.decode<Map<Text, json.RawJson>>(object).keys().join(" ")
+}
+
+// The steps in a view of the tunnel, as in "remove bumper".
+pub fn steps_in(tunnel: Reply) -> List<Text> {
+  List.filled_by(tunnel.int_at("steps.size"), at => {
+    "{tunnel.text_at("steps.{at}.action")} {tunnel.text_at("steps.{at}.part")}"
+  })
+}
+
+// ## Accounts
+
+pub fn try_log_in(name: Str, password: Str) -> Reply {
+  anonymous().post("/login", json.object().put("name", name).put("password", password).finish())
+}
+
+pub fn log_in(name: Str) -> TestClient {
+  as_user(name).with_login(try_log_in(name, "{name} password"))
+}
+
+pub fn token_of(client: TestClient) -> Text {
+  (_, bearer) = client.headers.first_where(((name, _)) => name == "authorization")
+    else panic("the client has logged in")
+  bearer.trim_prefix("Bearer ")
+}
+
+pub fn keyed(client: TestClient, key: Str) -> TestClient {
+  client.with_header("idempotency-key", key)
+}
+
+pub fn password_change(old_password: Str, new_password: Str) -> Text {
+  json.object().put("old_password", old_password).put("new_password", new_password).finish()
+}
+
+pub fn new_person(name: Str, roles: List<Text>) -> Text {
+  json.object().put("name", name).put("password", "{name} password").put("roles", roles).finish()
+}
+
+pub fn hire(admin: TestClient, name: Str, role: Str) -> TestClient {
+  expect admin.post("/crew", new_person(name, [role])).status() == 201
+  log_in(name)
+}
+
+pub fn account_id(admin: TestClient, name: Str) -> Text {
+  people = admin.get("/crew")
+  for at in 0..people.int_at("people.size") {
+    if people.text_at("people.{at}.name") == name { return people.text_at("people.{at}.id") }
+  }
+
+  panic("that name has an account")
+}
+
+pub data Crew {
+  admin: TestClient,
+  engineer: TestClient,
+  mechanic: TestClient,
+  operator: TestClient,
+}
+
+// Adds one person in each role.
+pub fn hire_crew() -> Crew {
+  admin = log_in("admin")
+  Crew {
+    admin,
+    engineer: hire(admin, "eve", "engineer"),
+    mechanic: hire(admin, "max", "mechanic"),
+    operator: hire(admin, "olga", "operator"),
+  }
+}
+
+// ## Setting up
+
+// Each part takes as long to remove as to fit.
+pub fn design(slot: Str, minutes: Int, covers: List<Text> = []) -> Text {
+  json.object()
+    .put("slot", slot)
+    .put("covers", covers)
+    .put("fit_minutes", minutes)
+    .put("remove_minutes", minutes)
+    .finish()
+}
+
+pub const car_a: List<Text> = ["floor-a", "bumper"]
+pub const car_b: List<Text> = ["floor-b", "bumper"]
+
+pub const under_bumper: List<Text> = [
+  "remove bumper", "remove floor-a", "fit floor-b", "fit bumper",
+]
+
+// Adds a crew, and a catalog in which a splitter covers the bumper, which covers the floor.
+pub fn set_up() -> Crew {
+  crew = hire_crew()
+  for (name, body) in [
+    ("floor-a", design("floor", 20)),
+    ("floor-b", design("floor", 20)),
+    ("bumper", design("nose", 10, ["floor"])),
+    ("splitter", design("lip", 3, ["nose"])),
+    ("wing-a", design("wing", 5)),
+    ("wing-b", design("wing", 5)),
+  ] {
+    expect crew.mechanic.put("/parts/{name}", body).status() == 201
+  }
+
+  crew
+}
+
+pub fn with_crew(scene: fn(Crew)) { with_server(() => scene(set_up())) }
+
+// Car A is fitted, and each step takes 5 minutes.
+pub fn set_up_two_cars() -> Crew {
+  crew = hire_crew()
+  for (name, body) in [
+    ("floor-a", design("floor", 5)),
+    ("floor-b", design("floor", 5)),
+    ("bumper", design("nose", 5, ["floor"])),
+  ] {
+    expect crew.mechanic.put("/parts/{name}", body).status() == 201
+  }
+
+  crew.fit_all(car_a)
+  crew
+}
+
+// A request may be passed over once.
+pub fn with_two_cars(scene: fn(Crew)) { with_server(pass_limit: 1, () => scene(set_up_two_cars())) }
+
+// Starts a changeover from floor-a to floor-b, under a bumper. Each step takes 5 minutes.
+pub fn with_floor_swap(scene: fn(Crew)) {
+  with_server(() => {
+    crew = hire_crew()
+    for (name, body) in [
+      ("floor-a", design("floor", 5)),
+      ("floor-b", design("floor", 5)),
+      ("wing", design("tail", 5)),
+      ("bumper", design("nose", 5, ["floor"])),
+    ] {
+      expect crew.mechanic.put("/parts/{name}", body).status() == 201
+    }
+
+    crew.fit_all(["floor-a", "bumper"])
+    _ = crew.request(["floor-b", "bumper"])
+    expect steps_in(crew.next()) == under_bumper
+    scene(crew)
+  })
+}
+
+// ## Requests
+
+pub fn new_run(parts: List<Text>) -> Text {
+  json.object().put("parts", parts).put("wind_kph", 140).finish()
+}
+
+pub fn new_comparison(parts: List<Text>, other: Str) -> Text {
+  json.object().put("parts", parts).put("wind_kph", 100).put("compare_to", other).finish()
+}
+
+// Returns the run's id.
+pub fn Crew.request(self, parts: List<Text>) -> Text {
+  @engineer.post("/runs", new_run(parts)).text_at("id")
+}
+
+// `speeds` is a part of the body, as in `"wind_kph":140`.
+pub fn Crew.request_at(self, parts: List<Text>, speeds: Str, other: Text? = none) -> Reply {
+  compared = if other is some(id) { ",\"compare_to\":\"{id}\"" } else { "" }
+  @engineer.post("/runs", "\{\"parts\":{json.encode(parts)},{speeds}{compared}}")
+}
+
+pub fn cancel(client: TestClient, run: Str) -> Reply { client.post("/runs/{run}/cancel", "") }
+
+// ## Work in the tunnel
+
+pub fn Crew.next(self) -> Reply { @mechanic.post("/tunnel/next", "") }
+
+pub fn naming(run: Str) -> Text { json.object().put("run", run).finish() }
+
+pub fn Crew.name(self, run: Str) -> Reply { @operator.post("/tunnel/next", naming(run)) }
+
+pub fn Crew.step(self, action: Str, part: Str) -> Reply {
+  @mechanic.post("/tunnel/steps", json.object().put("action", action).put("part", part).finish())
+}
+
+pub fn Crew.fit_all(self, parts: [Str]) {
+  for part in parts { expect @step("fit", part).status() == 200 }
+}
+
+pub fn Crew.release(self, run: Str) -> Reply { @mechanic.post("/runs/{run}/release", "") }
+
+pub fn Crew.record(self, run: Str, readings: Str = `{"drag_n":300}`) -> Reply {
+  @operator.post("/runs/{run}/readings", "\{\"readings\":{readings}}")
+}
+
+pub fn Crew.record_at(self, run: Str, speed: Str, readings: Str = `{"drag":300}`) -> Reply {
+  @operator.post("/runs/{run}/readings", "\{\"wind_kph\":{speed},\"readings\":{readings}}")
+}
+
+pub fn Crew.finish_changeover(self, tunnel: Reply) -> Text {
+  for at in 0..tunnel.int_at("steps.size") {
+    expect @mechanic.post("/tunnel/steps", tunnel.json_at("steps.{at}")).status() == 200
+  }
+
+  run = tunnel.text_at("run.id")
+  expect @release(run).status() == 200
+  run
+}
+
+// Starts the next run, follows its steps and releases it. Returns its id.
+pub fn Crew.prepare_next(self) -> Text { @finish_changeover(@next()) }
+
+// As `prepare_next`, but it also checks the changeover's minutes.
+pub fn Crew.expect_start(self, run: Str, minutes: Int) {
+  tunnel = @next()
+  expect tunnel.text_at("run.id") == run and tunnel.int_at("minutes") == minutes
+  expect @finish_changeover(tunnel) == run
+}
+
+pub fn Crew.run_next(self, readings: Str = `{"drag_n":300}`) -> Text {
+  run = @prepare_next()
+  expect @record(run, readings).status() == 200
+  run
+}
+
+// ## What the service shows
+
+pub fn Crew.show(self, run: Str) -> Reply { @engineer.get("/runs/{run}") }
+
+pub fn Crew.speeds_left(self) -> Text { @operator.get("/tunnel").json_at("speeds_left") }
+
+pub fn Crew.expect_steps(self, steps: [Text], minutes: Int) {
+  tunnel = @mechanic.get("/tunnel")
+  expect steps_in(tunnel) == steps and tunnel.int_at("minutes") == minutes
+}
+
+// Each waiting request, and how often it has been passed over.
+pub fn Crew.passes(self) -> List<(Text, Int)> {
+  queue = @engineer.get("/queue")
+  List.filled_by(queue.int_at("waiting.size"), at => {
+    (queue.text_at("waiting.{at}.run"), queue.int_at("waiting.{at}.times_passed"))
+  })
+}
+
+// All that the service shows of the crew, the catalog, the car and the runs.
+pub fn everything_shown(admin: TestClient) -> List<Text> {
+  ["/crew", "/parts", "/tunnel", "/queue", "/runs"].map(path => admin.get(path).body)
+}
+
+pub fn was_logged_together(since: scenarios.Checkpoint, texts: [Str]) -> Bool {
+  since.log_lines().any(line => texts.all(text => line.contains(text)))
+}
+
+// ## Every write
+
+// A call that works if it's sent as it is. `id` fills the route's `:id`.
+pub data Write {
+  sender: TestClient,
+  route: Text,
+  body: Text = "",
+  id: Text = "",
+  status: Int = 200,
+}
+
+pub fn Write.send(self) -> Reply {
+  (method, some(path)) = @route.cut(' ') else panic("a route has a method and a path")
+  @sender.call(method, path.replace(":id", @id), @body)
+}
+
+// Uses each route that writes, as the admin adds Ann, she sees two runs through, and she leaves.
+// `send` may try other things first, but has to send the write and return its reply.
+pub fn use_every_write(admin: TestClient, send: fn(Write) -> Reply) {
+  person = new_person("ann", [])
+  id = work(send, Write { sender: admin, route: "POST /crew", body: person, status: 201 })
+    .text_at("id")
+  roles = `{"roles":["engineer","mechanic","operator"]}`
+  _ = work(send, Write { sender: admin, route: "PUT /crew/:id/roles", body: roles, id })
+  login = `{"name":"ann","password":"ann password"}`
+  sender = as_user("ann")
+    .with_login(work(send, Write { sender: anonymous(), route: "POST /login", body: login }))
+
+  _ = work(send, Write { sender, route: "PUT /parts/wing", body: design("wing", 5), status: 201 })
+  request = Write { sender, route: "POST /runs", body: new_run(["wing"]), status: 201 }
+  (run, spare) = (work(send, request).text_at("id"), work(send, request).text_at("id"))
+  for write in [
+    Write { sender, route: "PUT /parts/wing", body: design("wing", 6) },
+    Write { sender, route: "POST /tunnel/next" },
+    Write { sender, route: "POST /tunnel/steps", body: `{"action":"fit","part":"wing"}` },
+    Write { sender, route: "POST /runs/:id/release", id: run },
+    Write { sender, route: "DELETE /runs/:id/release", id: run },
+    Write { sender, route: "POST /runs/:id/release", id: run },
+    Write { sender, route: "POST /runs/:id/readings", body: `{"readings":{"cd":1}}`, id: run },
+    Write { sender, route: "POST /tunnel/steps", body: `{"action":"remove","part":"wing"}` },
+    Write { sender, route: "POST /runs/:id/cancel", id: spare },
+    Write { sender: log_in("ann"), route: "POST /logout", status: 204 },
+    Write {
+      sender,
+      route: "POST /password",
+      body: password_change("ann password", "wind in wires"),
+    },
+    Write { sender: admin, route: "DELETE /crew/:id", id, status: 204 },
+  ] {
+    _ = work(send, write)
+  }
+}
+
+fn work(send: fn(Write) -> Reply, write: Write) -> Reply {
+  reply = send(write)
+  expect "{write.route}: {reply.status()}" == "{write.route}: {write.status}"
+  reply
+}
