@@ -12,8 +12,8 @@ import ./samples { shortest_times, SmallMinutes }
 import ./scenes/helpers {
   account_id, bad_input, cancel, car_a, car_b, Crew, design, everything_shown, fields_of, hire,
   hire_crew, keyed, log_in, naming, new_comparison, new_person, new_run, password_change, refusal,
-  set_up, set_up_two_cars, steps_in, token_of, try_log_in, under_bumper, use_every_write,
-  was_logged_together, with_crew, with_floor_swap, with_two_cars, Write,
+  six_parts, steps_in, token_of, try_log_in, under_bumper, use_every_write, was_logged_together,
+  with_crew, with_floor_swap, with_car_a, Write,
 }
 
 with scenarios
@@ -460,8 +460,7 @@ test "the operator records a released run's readings once, which frees the tunne
 
 test "a slow request goes once it has been passed over the set number of times" {
   limit = each(0, 2)
-  with_server(pass_limit: limit, () => {
-    crew = set_up()
+  with_crew(pass_limit: limit, crew => {
     slow = crew.request(["floor-a"])
     for _ in 0..limit {
       quick = crew.request([])
@@ -502,7 +501,7 @@ test "the difference appears once both runs are measured, even if the baseline g
 fn sweep_of(count: Int) -> Text { "\"sweep_kph\":{json.encode(List.filled_by(count, n => n))}" }
 
 test "a request has one speed, or a sweep of 2 to 20 different ones" {
-  with_two_cars(crew => {
+  with_car_a(crew => {
     for (speeds, field) in [
       (`"sweep_kph":[]`, "sweep_kph"),
       (`"sweep_kph":[140]`, "sweep_kph"),
@@ -586,11 +585,11 @@ fn Crew.sweep_ahead_of_solo(self) -> (Text, Text) {
 }
 
 test "a sweep is measured a speed at a time, through a hand-back and a restart, as one pass" {
-  with_two_cars(crew => _ = crew.sweep_ahead_of_solo())
+  with_car_a(pass_limit: 1, crew => _ = crew.sweep_ahead_of_solo())
 }
 
 test "a single-speed run's readings may give its speed, and no other" {
-  with_two_cars(crew => {
+  with_car_a(crew => {
     run = crew.request(car_a)
     crew.expect_start(run, 0)
     expect crew.speeds_left() == "[140.0]"
@@ -602,7 +601,7 @@ test "a single-speed run's readings may give its speed, and no other" {
 }
 
 test "a sweep that's canceled keeps its readings, and its engineer has to wait for a hand-back" {
-  with_two_cars(crew => {
+  with_car_a(crew => {
     run = crew.request_at(car_a, `"sweep_kph":[100,140]`).text_at("id")
     crew.expect_start(run, 0)
     points = crew.record_at(run, "140").json_at("points")
@@ -618,7 +617,7 @@ test "a sweep that's canceled keeps its readings, and its engineer has to wait f
 }
 
 test "when operators record at once, each speed keeps the readings that were accepted" {
-  with_two_cars(crew => {
+  with_car_a(crew => {
     run = crew.request_at(car_a, `"sweep_kph":[100,140]`).text_at("id")
     crew.expect_start(run, 0)
     speeds = ["100", "100", "140", "140"]
@@ -639,7 +638,7 @@ test "when operators record at once, each speed keeps the readings that were acc
 // ## Comparing sweeps
 
 test "a run is compared with a sweep at the speeds that they share, even if it was cut short" {
-  with_two_cars(crew => {
+  with_car_a(pass_limit: 1, crew => {
     (base, solo) = crew.sweep_ahead_of_solo()
     for speeds in [`"sweep_kph":[110,120]`, `"wind_kph":120`] {
       expect refusal(crew.request_at(car_b, speeds, base)) == "409 no_shared_speed"
@@ -689,7 +688,7 @@ test "a run is compared with a sweep at the speeds that they share, even if it w
 }
 
 test "a point's difference appears as soon as a named run that goes second reaches its speed" {
-  with_two_cars(crew => {
+  with_car_a(pass_limit: 1, crew => {
     is_sweep = each(false, true)
     speeds = if is_sweep { `"sweep_kph":[140,100]` } else { `"wind_kph":140` }
     base = crew.request_at(car_b, speeds).text_at("id")
@@ -711,7 +710,7 @@ test "a point's difference appears as soon as a named run that goes second reach
 
 test "having no shared speed is the last reason to refuse a request" {
   set_time_limit(2m)
-  with_two_cars(crew => {
+  with_car_a(crew => {
     base = crew.request_at(car_a, `"sweep_kph":[100,140]`).text_at("id")
     unmeasured = crew.request_at(car_a, `"sweep_kph":[100,140]`).text_at("id")
     _ = cancel(crew.engineer, unmeasured)
@@ -737,8 +736,7 @@ fn Crew.refused_start(self, sender: TestClient, body: Str) -> Reply {
 }
 
 test "only an operator names a waiting run, and the service chooses as usual afterward" {
-  with_server(() => {
-    crew = set_up_two_cars()
+  with_car_a(crew => {
     Crew { admin, engineer, mechanic, operator } = crew
     first = crew.request_at(car_a, `"wind_kph":140`).text_at("id")
     second = crew.request_at(car_b, `"sweep_kph":[100,140]`).text_at("id")
@@ -801,7 +799,7 @@ test "only an operator names a waiting run, and the service chooses as usual aft
 }
 
 test "a call that names no run gets the service's choice, from a mechanic or an operator" {
-  with_two_cars(crew => {
+  with_car_a(pass_limit: 1, crew => {
     (_, quick) = (crew.request(car_b), crew.request(car_a))
     body = each("", `{}`, `{"run":null}`)
     expect refusal(crew.refused_start(crew.engineer, body)) == "403 wrong_role"
@@ -811,7 +809,7 @@ test "a call that names no run gets the service's choice, from a mechanic or an 
 }
 
 test "a slip in naming a run doesn't start the service's choice" {
-  with_two_cars(crew => {
+  with_car_a(pass_limit: 1, crew => {
     (slow, _) = (crew.request(car_b), crew.request(car_a))
     for pattern in [
       `{"run":ID`,
@@ -837,8 +835,7 @@ test "a slip in naming a run doesn't start the service's choice" {
 
 test "a run can't be named past a request that's out of passes, until that one has left" {
   limit = each(0, 1, 3)
-  with_server(pass_limit: limit, () => {
-    crew = set_up_two_cars()
+  with_car_a(pass_limit: limit, crew => {
     (older, slow) = (crew.request(car_b), crew.request(car_b))
 
     // Named and chosen starts use up the same passes.
@@ -867,7 +864,7 @@ test "a run can't be named past a request that's out of passes, until that one h
 }
 
 test "when named starts race with each other and a chosen one, only the accepted one starts" {
-  with_two_cars(crew => {
+  with_car_a(pass_limit: 1, crew => {
     runs = [crew.request(car_a), crew.request(car_b), crew.request(car_b)]
     statuses = simulate(only: [], () => tasks.map_index(3, i => {
       (if i == 0 { crew.next() } else { crew.name(runs[i]) }).status()
@@ -882,7 +879,7 @@ test "when named starts race with each other and a chosen one, only the accepted
 }
 
 test "when a run is canceled just as it's named, no other starts in its place" {
-  with_two_cars(crew => {
+  with_car_a(pass_limit: 1, crew => {
     (other, run) = (crew.request(car_a), crew.request(car_b))
     statuses = simulate(only: [], () => tasks.map_index(2, i => {
       (if i == 0 { crew.name(run) } else { cancel(crew.engineer, run) }).status()
@@ -1006,8 +1003,7 @@ test "a correction changes the steps of the changeover in progress" {
 }
 
 test "a correction leaves a released run as it is" {
-  with_server(() => {
-    crew = set_up_two_cars()
+  with_car_a(crew => {
     (run, _) = (crew.request(car_a), crew.request(car_a))
     expect crew.finish_changeover(crew.operator.post("/tunnel/next", "")) == run
     slower = `{"slot":"nose","covers":["floor"],"fit_minutes":5,"remove_minutes":9}`
@@ -1276,7 +1272,7 @@ fn Wish.parts(self) -> List<Text> {
   parts
 }
 
-// This is worked out by hand for set_up's catalog.
+// This is worked out by hand for `six_parts`.
 fn model_minutes(car: Wish, wish: Wish) -> Int {
   floors = [car, wish].count(each => each.floor is not none and car.floor != wish.floor)
   wings = [car, wish].count(each => each.wing is not none and car.wing != wish.wing)
@@ -1711,16 +1707,8 @@ test "every action has the outcome that a plain model gives" (
   actions: Actions,
 ) {
   set_time_limit(5m)
-  with_server(pass_limit: limit, () => {
-    crew = set_up()
-    catalog = [
-      samples.bumper,
-      samples.floor_a,
-      samples.floor_b,
-      samples.splitter,
-      samples.part("wing-a", "wing"),
-      samples.part("wing-b", "wing"),
-    ]
+  with_crew(pass_limit: limit, crew => {
+    catalog = six_parts.sorted_by(part => part.name)
 
     // Fitting and removing take different times, so a changeover isn't as long as its reverse.
     var model = Model { catalog, limit }
@@ -1826,8 +1814,7 @@ fn before_every_write(spoil: fn(Write, TestClient, TestClient)) {
 // ## Ids in the log
 
 test "a token or a password that's sent in place of an id gets 404, and isn't logged" {
-  with_server(() => {
-    Crew { admin, engineer, mechanic, operator } = set_up_two_cars()
+  with_car_a(Crew { admin, engineer, mechanic, operator } => {
     change = password_change("eve password", "eve long password")
     eve = as_user("eve").with_login(engineer.post("/password", change))
 
@@ -1923,7 +1910,7 @@ fn Crew.request_both_cars(self) -> (Text, Text) {
 }
 
 test "a release, a hand-back and a cancellation take no fields" {
-  with_two_cars(crew => {
+  with_car_a(crew => {
     Crew { admin, mechanic, operator, .. } = crew
     (first, _) = crew.request_both_cars()
     expect operator.post("/tunnel/next", "").text_at("run.id") == first
@@ -2022,7 +2009,7 @@ test "every write refuses a body that isn't one object" {
 // ## Queries on writes
 
 test "a run that's named in a query starts nothing, and a read still skips what it doesn't know" {
-  with_two_cars(crew => {
+  with_car_a(pass_limit: 1, crew => {
     Crew { engineer, operator, .. } = crew
     (first, second) = crew.request_both_cars()
     expect operator.post("/tunnel/next?run={second}", "").status() == 400
@@ -2035,7 +2022,7 @@ test "a run that's named in a query starts nothing, and a read still skips what 
 }
 
 test "a speed or a comparison in a query doesn't cancel, record or request anything" {
-  with_two_cars(crew => {
+  with_car_a(crew => {
     Crew { engineer, operator, .. } = crew
     (first, second) = crew.request_both_cars()
     crew.expect_start(first, 0)
@@ -2154,7 +2141,7 @@ test "two engineers who use the same key each get a run of their own" {
 }
 
 test "a key outlasts a change of password, but isn't used up by a refusal" {
-  with_two_cars(crew => {
+  with_car_a(crew => {
     engineer = keyed(crew.engineer, "k")
     expect engineer.post("/runs?x=1", new_run(car_a)).status() == 400
     expect refusal(engineer.post("/runs", new_run(["floor-a", "floor-b"]))) == "409 unbuildable"
@@ -2170,7 +2157,7 @@ test "a key outlasts a change of password, but isn't used up by a refusal" {
 }
 
 test "a key lasts a day from its first use, and then makes a new request" {
-  with_two_cars(crew => {
+  with_car_a(crew => {
     retrying = Crew { ..crew, engineer: keyed(crew.engineer, "k") }
     first = retrying.request_at(car_a, `"wind_kph":120`)
     expect first.status() == 201
@@ -2274,7 +2261,7 @@ test "whatever fails, acknowledged work is kept, and a retry doesn't pass anyone
 
 test "whatever fails, a sweep keeps each acknowledged point, and is measured just when it has all" {
   set_time_limit(5m)
-  with_two_cars(crew => {
+  with_car_a(crew => {
     speeds = ["180", "100", "140"]
     run = crew.request_at(car_a, `"sweep_kph":[180,100,140]`).text_at("id")
     crew.expect_start(run, 0)
@@ -2313,14 +2300,8 @@ test "whatever fails, a sweep keeps each acknowledged point, and is measured jus
 // Each takes a run from start to finish, which shows the searches a request for every route.
 // Both have to send the same requests whatever is in the queue, so this doesn't follow a plan.
 fn set_up_shift(name: Str) -> Customer {
-  admin = log_in("admin")
-  crew = Crew {
-    admin,
-    engineer: hire(admin, "{name}-engineer", "engineer"),
-    mechanic: hire(admin, "{name}-mechanic", "mechanic"),
-    operator: hire(admin, "{name}-operator", "operator"),
-  }
-
+  crew = hire_crew("{name}-")
+  admin = crew.admin
   _ = crew.mechanic.put("/parts/floor-a", design("floor", 20))
   _ = crew.engineer.put("/parts/floor-b", design("floor", 30))
   _ = crew.mechanic.put("/parts/bumper", design("nose", 10, ["floor"]))

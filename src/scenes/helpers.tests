@@ -2,6 +2,8 @@
 import json
 import server/scenarios { Reply, TestClient, anonymous, as_user }
 import ../main { with_server }
+import ../parts { Design, Minutes, Part }
+import ../samples { bumper, floor_a, floor_b, splitter }
 
 // ## Replies
 
@@ -72,14 +74,14 @@ pub data Crew {
   operator: TestClient,
 }
 
-// Adds one person in each role.
-pub fn hire_crew() -> Crew {
+// Adds one person in each role. A second crew needs a `prefix` for its names.
+pub fn hire_crew(prefix: Str = "") -> Crew {
   admin = log_in("admin")
   Crew {
     admin,
-    engineer: hire(admin, "eve", "engineer"),
-    mechanic: hire(admin, "max", "mechanic"),
-    operator: hire(admin, "olga", "operator"),
+    engineer: hire(admin, "{prefix}eve", "engineer"),
+    mechanic: hire(admin, "{prefix}max", "mechanic"),
+    operator: hire(admin, "{prefix}olga", "operator"),
   }
 }
 
@@ -98,62 +100,56 @@ pub fn design(slot: Str, minutes: Int, covers: List<Text> = []) -> Text {
 pub const car_a: List<Text> = ["floor-a", "bumper"]
 pub const car_b: List<Text> = ["floor-b", "bumper"]
 
+// The steps from car A to car B.
 pub const under_bumper: List<Text> = [
   "remove bumper", "remove floor-a", "fit floor-b", "fit bumper",
 ]
 
-// Adds a crew, and a catalog in which a splitter covers the bumper, which covers the floor.
-pub fn set_up() -> Crew {
+// A splitter covers the bumper, which covers the floor. They're listed from the inside out.
+pub const six_parts: List<Part> = [
+  floor_a,
+  floor_b,
+  bumper,
+  splitter,
+  samples.part("wing-a", "wing", [], 5),
+  samples.part("wing-b", "wing", [], 5),
+]
+
+// Adds a crew and a catalog. With `minutes`, every step takes that long.
+fn set_up(catalog: [Part], minutes: Minutes? = none) -> Crew {
   crew = hire_crew()
-  for (name, body) in [
-    ("floor-a", design("floor", 20)),
-    ("floor-b", design("floor", 20)),
-    ("bumper", design("nose", 10, ["floor"])),
-    ("splitter", design("lip", 3, ["nose"])),
-    ("wing-a", design("wing", 5)),
-    ("wing-b", design("wing", 5)),
-  ] {
-    expect crew.mechanic.put("/parts/{name}", body).status() == 201
-  }
-
-  crew
-}
-
-pub fn with_crew(scene: fn(Crew)) { with_server(() => scene(set_up())) }
-
-// Car A is fitted, and each step takes 5 minutes.
-pub fn set_up_two_cars() -> Crew {
-  crew = hire_crew()
-  for (name, body) in [
-    ("floor-a", design("floor", 5)),
-    ("floor-b", design("floor", 5)),
-    ("bumper", design("nose", 5, ["floor"])),
-  ] {
-    expect crew.mechanic.put("/parts/{name}", body).status() == 201
-  }
-
-  crew.fit_all(car_a)
-  crew
-}
-
-// A request may be passed over once.
-pub fn with_two_cars(scene: fn(Crew)) { with_server(pass_limit: 1, () => scene(set_up_two_cars())) }
-
-// Starts a changeover from floor-a to floor-b, under a bumper. Each step takes 5 minutes.
-pub fn with_floor_swap(scene: fn(Crew)) {
-  with_server(() => {
-    crew = hire_crew()
-    for (name, body) in [
-      ("floor-a", design("floor", 5)),
-      ("floor-b", design("floor", 5)),
-      ("wing", design("tail", 5)),
-      ("bumper", design("nose", 5, ["floor"])),
-    ] {
-      expect crew.mechanic.put("/parts/{name}", body).status() == 201
+  for part in catalog {
+    timed = Design {
+      ..part.design,
+      fit_minutes: minutes else part.design.fit_minutes,
+      remove_minutes: minutes else part.design.remove_minutes,
     }
 
-    crew.fit_all(["floor-a", "bumper"])
-    _ = crew.request(["floor-b", "bumper"])
+    expect crew.mechanic.put("/parts/{part.name}", json.encode(timed)).status() == 201
+  }
+
+  crew
+}
+
+// The catalog has `six_parts`, and the car has none.
+pub fn with_crew(pass_limit: Int? = none, scene: fn(Crew)) {
+  with_server(pass_limit, () => scene(set_up(six_parts)))
+}
+
+// Car A is fitted. The catalog has just its parts and car B's, and each step takes 5 minutes.
+pub fn with_car_a(pass_limit: Int? = none, scene: fn(Crew)) {
+  with_server(pass_limit, () => {
+    crew = set_up([floor_a, floor_b, bumper], minutes: 5)
+    crew.fit_all(car_a)
+    scene(crew)
+  })
+}
+
+// As `with_car_a`, but the changeover to car B has started, and there's a wing for the slot "tail".
+pub fn with_floor_swap(scene: fn(Crew)) {
+  with_car_a(crew => {
+    expect crew.mechanic.put("/parts/wing", design("tail", 5)).status() == 201
+    _ = crew.request(car_b)
     expect steps_in(crew.next()) == under_bumper
     scene(crew)
   })
