@@ -11,9 +11,9 @@ import ./parts { Name, Part }
 import ./samples { shortest_times, SmallMinutes }
 import ./scenes/helpers {
   account_id, bad_input, cancel, car_a, car_b, Crew, design, everything_shown, fields_of, hire,
-  hire_crew, keyed, log_in, naming, new_comparison, new_person, new_run, password_change, refusal,
-  six_parts, steps_in, token_of, try_log_in, under_bumper, use_every_write, was_logged_together,
-  with_crew, with_floor_swap, with_car_a, Write,
+  hire_crew, keyed, log_in, naming, new_person, new_run, password_change, refusal, six_parts,
+  steps_in, token_of, try_log_in, under_bumper, use_every_write, was_logged_together, with_crew,
+  with_floor_swap, with_car_a, Write,
 }
 
 with scenarios
@@ -443,10 +443,10 @@ test "the operator records a released run's readings once, which frees the tunne
     expect refusal(crew.record(other)) == "409 not_released"
     expect crew.mechanic.post("/runs/{run}/readings", `{"readings":{"cd":1}}`).status() == 403
     for bad in ["\{}", `{"Cd":1}`, `{"cd":0.1234567}`, `{"cd":1e10}`, `{"cd":1,"cd":2}`] {
-      expect crew.record(run, bad).status() == 400
+      expect crew.record(run, readings: bad).status() == 400
     }
 
-    expect crew.record(run, `{"drag_n":312.5,"lift_n":-1.2e2}`).status() == 200
+    expect crew.record(run, readings: `{"drag_n":312.5,"lift_n":-1.2e2}`).status() == 200
     expect refusal(crew.record(run)) == "409 not_released"
     shown = crew.engineer.get("/runs/{run}")
     expect shown.text_at("status") == "measured"
@@ -479,7 +479,7 @@ test "a slow request goes once it has been passed over the set number of times" 
 test "the difference appears once both runs are measured, even if the baseline goes second" {
   with_crew(crew => {
     baseline = crew.request(["floor-a"])
-    run = crew.engineer.post("/runs", new_comparison(["wing-a"], baseline)).text_at("id")
+    run = crew.request(["wing-a"], [100], baseline)
     expect crew.run_next(`{"drag_n":295.1,"lift_n":-40}`) == run
     early = crew.engineer.get("/runs/{run}")
     expect early.text_at("comparison.status") == "queued" and not early.contains("difference")
@@ -491,12 +491,16 @@ test "the difference appears once both runs are measured, even if the baseline g
     expect shown.json_at("comparison.wind_kph") == "140.0"
     expect not crew.engineer.get("/runs/{baseline}").contains("comparison")
 
-    expect crew.engineer.post("/runs", new_comparison([], "unknown")).text_at("field")
-      == "compare_to"
+    expect crew.try_request([], [100], "unknown").text_at("field") == "compare_to"
   })
 }
 
 // ## Sweeps
+
+// Requests car A with speeds that `new_run` can't write, as in `"sweep_kph":[140]`.
+fn Crew.request_with(self, fields: Str) -> Reply {
+  @engineer.post("/runs", "\{\"parts\":{json.encode(car_a)},{fields}}")
+}
 
 fn sweep_of(count: Int) -> Text { "\"sweep_kph\":{json.encode(List.filled_by(count, n => n))}" }
 
@@ -514,15 +518,15 @@ test "a request has one speed, or a sweep of 2 to 20 different ones" {
       (`"note":"no speed"`, "wind_kph"),
       (`"sweep_kph":null,"wind_kph":null`, "wind_kph"),
     ] {
-      expect bad_input(crew.request_at(car_a, speeds)) == "400 {field}"
+      expect bad_input(crew.request_with(speeds)) == "400 {field}"
     }
 
-    expect crew.request_at(car_a, `"sweep_kph":[140,140]`).contains("2 to 20 different speeds")
+    expect crew.request_with(`"sweep_kph":[140,140]`).contains("2 to 20 different speeds")
     expect bad_input(crew.mechanic.post("/runs", `{"parts":[]}`)) == "400 wind_kph"
     expect crew.engineer.get("/queue").int_at("waiting.size") == 0
 
-    expect crew.request_at(car_a, sweep_of(20)).int_at("points.size") == 20
-    sweep = crew.request_at(car_a, `"sweep_kph":[1000,0],"wind_kph":null`)
+    expect crew.request_with(sweep_of(20)).int_at("points.size") == 20
+    sweep = crew.request_with(`"sweep_kph":[1000,0],"wind_kph":null`)
     expect sweep.json_at("points") == `[{"wind_kph":1000.0},{"wind_kph":0.0}]`
     expect fields_of(sweep.body) == "id status engineer requested_at parts note points"
     expect crew.next().json_at("run") == crew.engineer.get("/runs").json_at("runs.1")
@@ -531,12 +535,12 @@ test "a request has one speed, or a sweep of 2 to 20 different ones" {
 
 // Measures a sweep of car A ahead of a single-speed run of car B, and returns their ids.
 fn Crew.sweep_ahead_of_solo(self) -> (Text, Text) {
-  solo = @request_at(car_b, `"wind_kph":140`).text_at("id")
-  base = @request_at(car_a, `"sweep_kph":[100,140,180]`).text_at("id")
+  solo = @request(car_b)
+  base = @request(car_a, [100, 140, 180])
   expect @engineer.get("/queue").int_at("waiting.size") == 2
   @expect_start(base, 0)
   expect @speeds_left() == "[100.0,140.0,180.0]"
-  expect @record_at(base, "140").text_at("status") == "released"
+  expect @record(base, kph: "140").text_at("status") == "released"
   expect @speeds_left() == "[100.0,180.0]"
   expect refusal(@step("remove", "bumper")) == "409 released"
   expect refusal(@next()) == "409 tunnel_busy"
@@ -544,8 +548,8 @@ fn Crew.sweep_ahead_of_solo(self) -> (Text, Text) {
   // Readings that are refused.
   first_point = @show(base).json_at("points.1")
   expect bad_input(@record(base)) == "400 wind_kph"
-  expect bad_input(@record_at(base, "120")) == "400 wind_kph"
-  expect refusal(@record_at(base, "140.0", `{"drag":999}`)) == "409 already_measured"
+  expect bad_input(@record(base, kph: "120")) == "400 wind_kph"
+  expect refusal(@record(base, kph: "140.0", readings: `{"drag":999}`)) == "409 already_measured"
   expect @show(base).json_at("points.1.readings") == `{"drag":300.000000}`
   expect refusal(@engineer.post("/runs/{base}/readings", `{"wind_kph":120,"readings":{"drag":1}}`))
     == "403 wrong_role"
@@ -554,7 +558,7 @@ fn Crew.sweep_ahead_of_solo(self) -> (Text, Text) {
   expect @operator.delete("/runs/{base}/release").json_at("speeds_left") == "[100.0,180.0]"
   expect @step("remove", "bumper").status() == 200
   for speed in ["100", "120", "140", "null"] {
-    expect refusal(@record_at(base, speed)) == "409 not_released"
+    expect refusal(@record(base, kph: speed)) == "409 not_released"
   }
 
   expect refusal(@release(base)) == "409 parts_differ"
@@ -565,10 +569,10 @@ fn Crew.sweep_ahead_of_solo(self) -> (Text, Text) {
 
   @fit_all(["bumper"])
   expect @release(base).status() == 200
-  expect @record_at(base, "180", `{"drag":500}`).text_at("status") == "released"
+  expect @record(base, kph: "180", readings: `{"drag":500}`).text_at("status") == "released"
   expect bad_input(@record(base)) == "400 wind_kph"
   wait(1m)
-  measured = @record_at(base, "100", `{"drag":150,"lift":20}`)
+  measured = @record(base, kph: "100", readings: `{"drag":150,"lift":20}`)
   expect measured.text_at("status") == "measured"
   expect fields_of(measured.body) == "id status engineer requested_at parts note ended_at points"
   expect measured.json_at("points.0.wind_kph") == "100.0"
@@ -593,36 +597,36 @@ test "a single-speed run's readings may give its speed, and no other" {
     run = crew.request(car_a)
     crew.expect_start(run, 0)
     expect crew.speeds_left() == "[140.0]"
-    expect bad_input(crew.record_at(run, "140.1")) == "400 wind_kph"
-    expect crew.record_at("unknown", "120").status() == 404
-    expect crew.record_at(run, each("140", "140.0", "null")).text_at("status") == "measured"
-    expect refusal(crew.record_at(run, "140")) == "409 not_released"
+    expect bad_input(crew.record(run, kph: "140.1")) == "400 wind_kph"
+    expect crew.record("unknown", kph: "120").status() == 404
+    expect crew.record(run, kph: each("140", "140.0", "null")).text_at("status") == "measured"
+    expect refusal(crew.record(run, kph: "140")) == "409 not_released"
   })
 }
 
 test "a sweep that's canceled keeps its readings, and its engineer has to wait for a hand-back" {
   with_car_a(crew => {
-    run = crew.request_at(car_a, `"sweep_kph":[100,140]`).text_at("id")
+    run = crew.request(car_a, [100, 140])
     crew.expect_start(run, 0)
-    points = crew.record_at(run, "140").json_at("points")
+    points = crew.record(run, kph: "140").json_at("points")
     expect refusal(cancel(crew.engineer, run)) == "403 wrong_role"
 
     is_handed_back = each(false, true)
     if is_handed_back { _ = crew.operator.delete("/runs/{run}/release") }
     canceled = cancel(if is_handed_back { crew.engineer } else { crew.operator }, run)
     expect canceled.text_at("status") == "canceled" and canceled.json_at("points") == points
-    expect refusal(crew.record_at(run, "100")) == "409 not_released"
+    expect refusal(crew.record(run, kph: "100")) == "409 not_released"
     expect crew.speeds_left() == "[]"
   })
 }
 
 test "when operators record at once, each speed keeps the readings that were accepted" {
   with_car_a(crew => {
-    run = crew.request_at(car_a, `"sweep_kph":[100,140]`).text_at("id")
+    run = crew.request(car_a, [100, 140])
     crew.expect_start(run, 0)
     speeds = ["100", "100", "140", "140"]
     statuses = simulate(only: [], () => tasks.map_index(4, i => {
-      crew.record_at(run, speeds[i], "\{\"drag\":{i}}").status()
+      crew.record(run, kph: speeds[i], readings: "\{\"drag\":{i}}").status()
     }))
 
     shown = crew.show(run)
@@ -640,25 +644,25 @@ test "when operators record at once, each speed keeps the readings that were acc
 test "a run is compared with a sweep at the speeds that they share, even if it was cut short" {
   with_car_a(pass_limit: 1, crew => {
     (base, solo) = crew.sweep_ahead_of_solo()
-    for speeds in [`"sweep_kph":[110,120]`, `"wind_kph":120`] {
-      expect refusal(crew.request_at(car_b, speeds, base)) == "409 no_shared_speed"
-    }
+    expect refusal(crew.try_request(car_b, [110, 120], base)) == "409 no_shared_speed"
+    expect refusal(crew.try_request(car_b, [120], base)) == "409 no_shared_speed"
 
-    requested = crew.request_at(car_b, `"sweep_kph":[180,120,100]`, base)
+    requested = crew.try_request(car_b, [180, 120, 100], base)
     expect requested.status() == 201
     trial = requested.text_at("id")
     crew.expect_start(solo, 20)
-    expect bad_input(crew.record_at(solo, "100")) == "400 wind_kph"
-    single = crew.record(solo, `{"drag":290}`)
+    expect bad_input(crew.record(solo, kph: "100")) == "400 wind_kph"
+    single = crew.record(solo, readings: `{"drag":290}`)
     expect single.status() == 200 and single.text_at("status") == "measured"
     expect single.json_at("readings") == `{"drag":290.000000}` and single.int_at("points.size") == 1
     expect single.json_at("points.0.readings") == `{"drag":290.000000}`
 
     // A sweep that's cut short.
     crew.expect_start(trial, 0)
-    expect crew.record_at(trial, "100", `{"drag":148.5,"side":3}`).json_at("points.2.difference")
+    expect crew.record(trial, kph: "100", readings: `{"drag":148.5,"side":3}`)
+        .json_at("points.2.difference")
       == `{"drag":-1.500000}`
-    points = crew.record_at(trial, "120", `{"drag":210}`).json_at("points")
+    points = crew.record(trial, kph: "120", readings: `{"drag":210}`).json_at("points")
     canceled = cancel(crew.operator, trial)
     expect canceled.text_at("status") == "canceled" and canceled.json_at("points") == points
     expect canceled.json_at("points.0") == `{"wind_kph":180.0}`
@@ -668,19 +672,19 @@ test "a run is compared with a sweep at the speeds that they share, even if it w
     expect fields_of(canceled.json_at("comparison")) == "run status"
 
     // A single-speed run that names it.
-    expect refusal(crew.request_at(car_b, `"wind_kph":180`, trial)) == "409 no_shared_speed"
-    repeat = crew.request_at(car_b, `"wind_kph":120`, trial).text_at("id")
+    expect refusal(crew.try_request(car_b, [180], trial)) == "409 no_shared_speed"
+    repeat = crew.request(car_b, [120], trial)
     crew.expect_start(repeat, 0)
-    repeated = crew.record(repeat, `{"drag":211}`)
+    repeated = crew.record(repeat, readings: `{"drag":211}`)
     expect repeated.json_at("points.0.difference") == `{"drag":1.000000}`
     expect repeated.json_at("comparison.difference") == `{"drag":1.000000}`
     expect repeated.text_at("comparison.status") == "canceled"
     expect fields_of(repeated.json_at("comparison")) == "run status difference"
 
     // Two single-speed runs, at different speeds.
-    slower = crew.request_at(car_b, `"wind_kph":100`, solo).text_at("id")
+    slower = crew.request(car_b, [100], solo)
     crew.expect_start(slower, 0)
-    compared = crew.record(slower, `{"drag":149}`)
+    compared = crew.record(slower, readings: `{"drag":149}`)
     expect compared.json_at("comparison.wind_kph") == "140.0"
     expect compared.json_at("comparison.difference") == `{"drag":-141.000000}`
     expect fields_of(compared.json_at("points.0")) == "wind_kph readings measured_at"
@@ -690,16 +694,16 @@ test "a run is compared with a sweep at the speeds that they share, even if it w
 test "a point's difference appears as soon as a named run that goes second reaches its speed" {
   with_car_a(pass_limit: 1, crew => {
     is_sweep = each(false, true)
-    speeds = if is_sweep { `"sweep_kph":[140,100]` } else { `"wind_kph":140` }
-    base = crew.request_at(car_b, speeds).text_at("id")
-    trial = crew.request_at(car_a, `"sweep_kph":[100,140]`, base).text_at("id")
+    speeds: List<Int> = if is_sweep { [140, 100] } else { [140] }
+    base = crew.request(car_b, speeds)
+    trial = crew.request(car_a, [100, 140], base)
     crew.expect_start(trial, 0)
     for speed in ["100", "140"] {
-      expect not crew.record_at(trial, speed).contains("difference")
+      expect not crew.record(trial, kph: speed).contains("difference")
     }
 
     crew.expect_start(base, 20)
-    _ = crew.record_at(base, "140", `{"drag":280}`)
+    _ = crew.record(base, kph: "140", readings: `{"drag":280}`)
     shown = crew.show(trial)
     expect fields_of(shown.json_at("points.0")) == "wind_kph readings measured_at"
     expect shown.json_at("points.1.difference") == `{"drag":20.000000}`
@@ -711,16 +715,16 @@ test "a point's difference appears as soon as a named run that goes second reach
 test "having no shared speed is the last reason to refuse a request" {
   set_time_limit(2m)
   with_car_a(crew => {
-    base = crew.request_at(car_a, `"sweep_kph":[100,140]`).text_at("id")
-    unmeasured = crew.request_at(car_a, `"sweep_kph":[100,140]`).text_at("id")
+    base = crew.request(car_a, [100, 140])
+    unmeasured = crew.request(car_a, [100, 140])
     _ = cancel(crew.engineer, unmeasured)
-    apart = `"sweep_kph":[110,120]`
-    expect refusal(crew.request_at(car_a, apart, unmeasured)) == "409 comparison_canceled"
-    expect refusal(crew.request_at(car_a + car_b, apart, base)) == "409 unbuildable"
-    expect refusal(crew.request_at(car_a, apart, crew.request(car_a))) == "409 no_shared_speed"
+    apart: List<Int> = [110, 120]
+    expect refusal(crew.try_request(car_a, apart, unmeasured)) == "409 comparison_canceled"
+    expect refusal(crew.try_request(car_a + car_b, apart, base)) == "409 unbuildable"
+    expect refusal(crew.try_request(car_a, apart, crew.request(car_a))) == "409 no_shared_speed"
 
     for _ in 2..500 { _ = crew.request([]) }
-    expect refusal(crew.request_at(car_a, apart, base)) == "409 queue_full"
+    expect refusal(crew.try_request(car_a, apart, base)) == "409 queue_full"
   })
 }
 
@@ -738,10 +742,10 @@ fn Crew.refused_start(self, sender: TestClient, body: Str) -> Reply {
 test "only an operator names a waiting run, and the service chooses as usual afterward" {
   with_car_a(crew => {
     Crew { admin, engineer, mechanic, operator } = crew
-    first = crew.request_at(car_a, `"wind_kph":140`).text_at("id")
-    second = crew.request_at(car_b, `"sweep_kph":[100,140]`).text_at("id")
-    third = crew.request_at(car_a, `"wind_kph":100`).text_at("id")
-    fourth = crew.request_at(car_b, `"wind_kph":180`).text_at("id")
+    first = crew.request(car_a)
+    second = crew.request(car_b, [100, 140])
+    third = crew.request(car_a, [100])
+    fourth = crew.request(car_b, [180])
     for sender in [mechanic, engineer, admin] {
       expect refusal(crew.refused_start(sender, naming(second))) == "403 wrong_role"
     }
@@ -770,7 +774,7 @@ test "only an operator names a waiting run, and the service chooses as usual aft
 
     // Runs that have ended.
     expect crew.finish_changeover(tunnel) == second
-    for speed in ["100", "140"] { expect crew.record_at(second, speed).status() == 200 }
+    for speed in ["100", "140"] { expect crew.record(second, kph: speed).status() == 200 }
 
     expect cancel(engineer, third).status() == 200
     for run in [second, third] {
@@ -782,7 +786,7 @@ test "only an operator names a waiting run, and the service chooses as usual aft
     expect crew.record(fourth).status() == 200
 
     // A named run that's canceled.
-    fifth = crew.request_at(car_b, `"wind_kph":120`).text_at("id")
+    fifth = crew.request(car_b, [120])
     named = crew.name(first)
     expect named.text_at("run.id") == first and named.int_at("minutes") == 20
     expect cancel(operator, first).status() == 200
@@ -935,7 +939,7 @@ test "a run that was saved before there were sweeps is shown as one point" {
 test "an engineer cancels their own request, and an operator cancels anyone's" {
   with_crew(crew => {
     (first, second) = (crew.request([]), crew.request([]))
-    compared = crew.engineer.post("/runs", new_comparison([], first)).text_at("id")
+    compared = crew.request([], [100], first)
     for other in [hire(crew.admin, "ed", "engineer"), crew.mechanic] {
       expect refusal(cancel(other, first)) == "403 wrong_role"
     }
@@ -943,8 +947,7 @@ test "an engineer cancels their own request, and an operator cancels anyone's" {
     expect cancel(crew.engineer, first).text_at("status") == "canceled"
     expect refusal(cancel(crew.engineer, first)) == "409 ended"
     expect cancel(crew.operator, second).status() == 200
-    expect refusal(crew.engineer.post("/runs", new_comparison([], first)))
-      == "409 comparison_canceled"
+    expect refusal(crew.try_request([], [100], first)) == "409 comparison_canceled"
 
     expect crew.run_next() == compared
     expect crew.engineer.get("/runs/{compared}").text_at("comparison.status") == "canceled"
@@ -1067,7 +1070,7 @@ test "when a correction races with a step or a request that it would spoil, only
       }
 
       if is_step { return crew.step("fit", "wing-a").status() }
-      crew.engineer.post("/runs", new_run(["floor-b", "wing-a"])).status()
+      crew.try_request(["floor-b", "wing-a"]).status()
     }))
 
     expect replies == [200, 409] or replies == [409, if is_step { 200 } else { 201 }]
@@ -1214,8 +1217,7 @@ test "a value just past its limit is refused" {
     long_note =
       json.object().put("parts", ["wing-a"]).put("wind_kph", 0).put("note", "n".repeat(2_001))
     expect crew.engineer.post("/runs", long_note.finish()).text_at("field") == "note"
-    expect crew.engineer.post("/runs", new_run(List.filled(201, "wing-a"))).text_at("field")
-      == "parts"
+    expect crew.try_request(List.filled(201, "wing-a")).text_at("field") == "parts"
 
     expect crew.engineer.put("/parts/{"x".repeat(65)}", design("sill", 1)).text_at("field")
       == "name"
@@ -1229,7 +1231,7 @@ test "a value just past its limit is refused" {
     run = crew.prepare_next()
     channels = Map.of_pairs(List.filled_by(501, n => ("channel-{n}", n)))
     for bad in [json.encode(channels), `{"cd":1000000000.000001}`, `{"cd":-1000000000.000001}`] {
-      expect crew.record(run, bad).status() == 400
+      expect crew.record(run, readings: bad).status() == 400
     }
   })
 }
@@ -1462,13 +1464,7 @@ fn Model.request_refusal(self, set: Int, speeds: [Int], other: Int?) -> Text? {
 
 fn Model.request(edit self, crew: Crew, set: Int, speeds: List<Int>, choice: u8?) {
   other = @pick(choice)
-  field = if speeds.size == 1 {
-    "\"wind_kph\":{speeds[0]}"
-  } else {
-    "\"sweep_kph\":{json.encode(speeds)}"
-  }
-
-  reply = crew.request_at(@names(set), field, other.map(at => @runs[at].id))
+  reply = crew.try_request(@names(set), speeds, other.map(at => @runs[at].id))
   if @request_refusal(set, speeds, other) is some(expected) {
     expect refusal(reply) == expected
     return
@@ -1561,9 +1557,9 @@ fn Model.record(edit self, crew: Crew, choice: u8?, given: Int?, drag: Int) {
   edit run = @runs[@pick(choice) else return]
   readings = json.object().put("drag_n", drag).finish()
   reply = if given is some(sent) {
-    crew.record_at(run.id, "{sent}", readings)
+    crew.record(run.id, kph: "{sent}", readings: readings)
   } else {
-    crew.record(run.id, readings)
+    crew.record(run.id, readings: readings)
   }
 
   if run.stage is not :released {
@@ -1905,7 +1901,7 @@ test "a write that's refused is logged with its sender and its run, and then wit
 
 // Requests a sweep of car A and then a run of car B, and returns their ids.
 fn Crew.request_both_cars(self) -> (Text, Text) {
-  sweep = @request_at(car_a, `"sweep_kph":[100,140,180]`).text_at("id")
+  sweep = @request(car_a, [100, 140, 180])
   (sweep, @request(car_b))
 }
 
@@ -1924,7 +1920,7 @@ test "a release, a hand-back and a cancellation take no fields" {
     expect bad_input(operator.call("DELETE", release, one_speed)) == "400 wind_kph"
     expect crew.show(first).text_at("status") == "released"
 
-    expect crew.record_at(first, "100").status() == 200
+    expect crew.record(first, kph: "100").status() == 200
     expect bad_input(operator.post("/runs/{first}/cancel", one_speed)) == "400 wind_kph"
     expect crew.speeds_left() == "[140.0,180.0]"
     expect operator.post("/runs/nope/cancel", one_speed).status() == 400
@@ -2026,7 +2022,7 @@ test "a speed or a comparison in a query doesn't cancel, record or request anyth
     Crew { engineer, operator, .. } = crew
     (first, second) = crew.request_both_cars()
     crew.expect_start(first, 0)
-    expect crew.record_at(first, "100").status() == 200
+    expect crew.record(first, kph: "100").status() == 200
     expect operator.post("/runs/{first}/cancel?wind_kph=180", "").status() == 400
     expect operator.post("/runs/nope/cancel?wind_kph=180", "").status() == 400
     expect crew.speeds_left() == "[140.0,180.0]"
@@ -2159,14 +2155,14 @@ test "a key outlasts a change of password, but isn't used up by a refusal" {
 test "a key lasts a day from its first use, and then makes a new request" {
   with_car_a(crew => {
     retrying = Crew { ..crew, engineer: keyed(crew.engineer, "k") }
-    first = retrying.request_at(car_a, `"wind_kph":120`)
+    first = retrying.try_request(car_a, [120])
     expect first.status() == 201
     wait(23h)
-    expect retrying.request_at(car_a, `"wind_kph":120`).text_at("id") == first.text_at("id")
+    expect retrying.request(car_a, [120]) == first.text_at("id")
     expect crew.passes().size == 1
 
     wait(3h)
-    late = retrying.request_at(car_a, `"wind_kph":120`)
+    late = retrying.try_request(car_a, [120])
     expect late.status() == 201 and late.text_at("id") != first.text_at("id")
     expect crew.passes().size == 2
   })
@@ -2226,7 +2222,11 @@ fn Crew.calls_for(self, run: Str, is_named: Bool) -> List<(TestClient, Text, Tex
 
 // Records a drag that equals the speed, under a key of its own.
 fn Crew.record_once(self, run: Str, speed: Str) -> Reply {
-  Crew { ..self, operator: keyed(@operator, speed) }.record_at(run, speed, "\{\"drag\":{speed}}")
+  Crew { ..self, operator: keyed(@operator, speed) }.record(
+    run,
+    kph: speed,
+    readings: "\{\"drag\":{speed}}",
+  )
 }
 
 test "whatever fails, acknowledged work is kept, and a retry doesn't pass anyone over twice" {
@@ -2263,7 +2263,7 @@ test "whatever fails, a sweep keeps each acknowledged point, and is measured jus
   set_time_limit(5m)
   with_car_a(crew => {
     speeds = ["180", "100", "140"]
-    run = crew.request_at(car_a, `"sweep_kph":[180,100,140]`).text_at("id")
+    run = crew.request(car_a, [180, 100, 140])
     crew.expect_start(run, 0)
     acknowledged = simulate(() => {
       var count = 0
@@ -2315,16 +2315,16 @@ fn set_up_shift(name: Str) -> Customer {
   _ = crew.operator.delete("/runs/{run}/release")
   _ = crew.release(run)
   _ = crew.record(run)
-  _ = crew.request_at([], `"sweep_kph":[100,140]`)
+  _ = crew.try_request([], [100, 140])
   sweep = crew.next().text_at("run.id")
   _ = crew.release(sweep)
-  for speed in ["140", "100"] { _ = crew.record_at(sweep, speed) }
+  for speed in ["140", "100"] { _ = crew.record(sweep, kph: speed) }
 
   named = crew.request([])
   _ = crew.name(named)
   _ = cancel(crew.operator, named)
   _ = cancel(crew.engineer, crew.request([]))
-  _ = crew.engineer.post("/runs", new_comparison(["floor-b", "bumper"], baseline))
+  _ = crew.try_request(["floor-b", "bumper"], [100], baseline)
 
   spare = admin.post("/crew", new_person("{name}-spare", [])).text_at("id")
   _ = admin.put("/crew/{spare}/roles", `{"roles":["mechanic"]}`)

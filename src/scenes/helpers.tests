@@ -157,23 +157,31 @@ pub fn with_floor_swap(scene: fn(Crew)) {
 
 // ## Requests
 
-pub fn new_run(parts: List<Text>) -> Text {
-  json.object().put("parts", parts).put("wind_kph", 140).finish()
+// A request's body, which is a sweep's if there are several speeds.
+pub fn new_run(parts: List<Text>, speeds: List<Int> = [140], compare_to: Text? = none) -> Text {
+  var body = json.object().put("parts", parts)
+  body = if speeds is [speed] { body.put("wind_kph", speed) } else { body.put("sweep_kph", speeds) }
+  if compare_to is some(other) { body = body.put("compare_to", other) }
+  body.finish()
 }
 
-pub fn new_comparison(parts: List<Text>, other: Str) -> Text {
-  json.object().put("parts", parts).put("wind_kph", 100).put("compare_to", other).finish()
+pub fn Crew.try_request(
+  self,
+  parts: List<Text>,
+  speeds: List<Int> = [140],
+  compare_to: Text? = none,
+) -> Reply {
+  @engineer.post("/runs", new_run(parts, speeds, compare_to))
 }
 
 // Returns the run's id.
-pub fn Crew.request(self, parts: List<Text>) -> Text {
-  @engineer.post("/runs", new_run(parts)).text_at("id")
-}
-
-// `speeds` is a part of the body, as in `"wind_kph":140`.
-pub fn Crew.request_at(self, parts: List<Text>, speeds: Str, other: Text? = none) -> Reply {
-  compared = if other is some(id) { ",\"compare_to\":\"{id}\"" } else { "" }
-  @engineer.post("/runs", "\{\"parts\":{json.encode(parts)},{speeds}{compared}}")
+pub fn Crew.request(
+  self,
+  parts: List<Text>,
+  speeds: List<Int> = [140],
+  compare_to: Text? = none,
+) -> Text {
+  @try_request(parts, speeds, compare_to).text_at("id")
 }
 
 pub fn cancel(client: TestClient, run: Str) -> Reply { client.post("/runs/{run}/cancel", "") }
@@ -196,14 +204,15 @@ pub fn Crew.fit_all(self, parts: [Str]) {
 
 pub fn Crew.release(self, run: Str) -> Reply { @mechanic.post("/runs/{run}/release", "") }
 
-pub fn Crew.record(self, run: Str, readings: Str = `{"drag_n":300}`) -> Reply {
-  @operator.post("/runs/{run}/readings", "\{\"readings\":{readings}}")
+const usual_readings = `{"drag":300}`
+
+// `kph` and `readings` are JSON, so that a test can choose how a number is written.
+pub fn Crew.record(self, run: Str, kph: Str? = none, readings: Str = usual_readings) -> Reply {
+  speed = if kph is some(given) { "\"wind_kph\":{given}," } else { "" }
+  @operator.post("/runs/{run}/readings", "\{{speed}\"readings\":{readings}}")
 }
 
-pub fn Crew.record_at(self, run: Str, speed: Str, readings: Str = `{"drag":300}`) -> Reply {
-  @operator.post("/runs/{run}/readings", "\{\"wind_kph\":{speed},\"readings\":{readings}}")
-}
-
+// Follows the steps in a view of the tunnel, and releases its run. Returns that run's id.
 pub fn Crew.finish_changeover(self, tunnel: Reply) -> Text {
   for at in 0..tunnel.int_at("steps.size") {
     expect @mechanic.post("/tunnel/steps", tunnel.json_at("steps.{at}")).status() == 200
@@ -224,9 +233,10 @@ pub fn Crew.expect_start(self, run: Str, minutes: Int) {
   expect @finish_changeover(tunnel) == run
 }
 
-pub fn Crew.run_next(self, readings: Str = `{"drag_n":300}`) -> Text {
+// As `prepare_next`, but it also records the readings.
+pub fn Crew.run_next(self, readings: Str = usual_readings) -> Text {
   run = @prepare_next()
-  expect @record(run, readings).status() == 200
+  expect @record(run, readings: readings).status() == 200
   run
 }
 
