@@ -172,7 +172,7 @@ test "a removed engineer's runs stay, and don't pass to a new account with their
 
 test "people change their own password, and log out" {
   with_server(() => {
-    change = `{"old_password":"admin password","new_password":"a better password"}`
+    change = password_change("admin password", "a better password")
     expect log_in("admin").post("/password", change).status() == 200
     expect try_log_in("admin", "admin password").status() == 401
 
@@ -448,7 +448,7 @@ test "the operator records a released run's readings once, which frees the tunne
 
     expect crew.record(run, readings: `{"drag_n":312.5,"lift_n":-1.2e2}`).status() == 200
     expect refusal(crew.record(run)) == "409 not_released"
-    shown = crew.engineer.get("/runs/{run}")
+    shown = crew.show(run)
     expect shown.text_at("status") == "measured"
     expect shown.json_at("readings") == `{"drag_n":312.500000,"lift_n":-120.000000}`
     expect shown.int_at("points.size") == 1 and shown.json_at("points.0.wind_kph") == "140.0"
@@ -481,15 +481,15 @@ test "the difference appears once both runs are measured, even if the baseline g
     baseline = crew.request(["floor-a"])
     run = crew.request(["wing-a"], [100], baseline)
     expect crew.run_next(`{"drag_n":295.1,"lift_n":-40}`) == run
-    early = crew.engineer.get("/runs/{run}")
+    early = crew.show(run)
     expect early.text_at("comparison.status") == "queued" and not early.contains("difference")
 
     expect crew.run_next(`{"drag_n":300.3,"yaw_nm":2}`) == baseline
-    shown = crew.engineer.get("/runs/{run}")
+    shown = crew.show(run)
     expect shown.json_at("comparison.difference") == `{"drag_n":-5.200000}`
     expect shown.text_at("comparison.run") == baseline
     expect shown.json_at("comparison.wind_kph") == "140.0"
-    expect not crew.engineer.get("/runs/{baseline}").contains("comparison")
+    expect not crew.show(baseline).contains("comparison")
 
     expect crew.try_request([], [100], "unknown").text_at("field") == "compare_to"
   })
@@ -732,10 +732,9 @@ test "having no shared speed is the last reason to refuse a request" {
 
 // Asks for a start, and expects that to change nothing.
 fn Crew.refused_start(self, sender: TestClient, body: Str) -> Reply {
-  paths = ["/tunnel", "/queue", "/runs"]
-  before = paths.map(path => @engineer.get(path).body)
+  before = everything_shown(@admin)
   reply = sender.post("/tunnel/next", body)
-  expect paths.map(path => @engineer.get(path).body) == before
+  expect everything_shown(@admin) == before
   reply
 }
 
@@ -950,7 +949,7 @@ test "an engineer cancels their own request, and an operator cancels anyone's" {
     expect refusal(crew.try_request([], [100], first)) == "409 comparison_canceled"
 
     expect crew.run_next() == compared
-    expect crew.engineer.get("/runs/{compared}").text_at("comparison.status") == "canceled"
+    expect crew.show(compared).text_at("comparison.status") == "canceled"
     expect refusal(cancel(crew.operator, compared)) == "409 ended"
   })
 }
@@ -986,7 +985,7 @@ test "when readings race with a cancellation, the run ends in just one way" {
     }))
 
     expect statuses.sorted() == [200, 409]
-    expect crew.engineer.get("/runs/{run}").text_at("status")
+    expect crew.show(run).text_at("status")
       == if statuses[0] == 200 { "measured" } else { "canceled" }
   })
 }
@@ -2201,22 +2200,15 @@ test "until its day is up, no retry of any write changes anything, even after a 
 
 // ## Failures
 
-// Each call has its own idempotency key, so it's safe to send again.
+// The calls that take a run of wing-a from the queue to its readings. Each has its own idempotency
+// key, so it's safe to send again.
 fn Crew.calls_for(self, run: Str, is_named: Bool) -> List<(TestClient, Text, Text)> {
   (starter, body) = if is_named { (@operator, naming(run)) } else { (@mechanic, "") }
   [
-    (starter.with_header("idempotency-key", "next"), "/tunnel/next", body),
-    (
-      @mechanic.with_header("idempotency-key", "fit"),
-      "/tunnel/steps",
-      `{"action":"fit","part":"wing-a"}`,
-    ),
-    (@mechanic.with_header("idempotency-key", "release"), "/runs/{run}/release", ""),
-    (
-      @operator.with_header("idempotency-key", "read"),
-      "/runs/{run}/readings",
-      `{"readings":{"cd":1}}`,
-    ),
+    (keyed(starter, "next"), "/tunnel/next", body),
+    (keyed(@mechanic, "fit"), "/tunnel/steps", `{"action":"fit","part":"wing-a"}`),
+    (keyed(@mechanic, "release"), "/runs/{run}/release", ""),
+    (keyed(@operator, "read"), "/runs/{run}/readings", `{"readings":{"cd":1}}`),
   ]
 }
 
@@ -2246,13 +2238,11 @@ test "whatever fails, acknowledged work is kept, and a retry doesn't pass anyone
 
     // The call that was cut off may have been saved too.
     statuses = ["queued", "changeover", "changeover", "released", "measured", "measured"]
-    expect statuses[acknowledged..acknowledged + 2].has(
-      crew.engineer.get("/runs/{run}").text_at("status")
-    )
+    expect statuses[acknowledged..acknowledged + 2].has(crew.show(run).text_at("status"))
 
     for (client, path, body) in calls { expect client.post(path, body).status() == 200 }
 
-    expect crew.engineer.get("/runs/{run}").text_at("status") == "measured"
+    expect crew.show(run).text_at("status") == "measured"
     expect crew.engineer.get("/tunnel").json_at("car") == `["wing-a"]`
     queue = crew.engineer.get("/queue")
     expect queue.text_at("waiting.0.run") == slow and queue.int_at("waiting.0.times_passed") == 1
