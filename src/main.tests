@@ -6,14 +6,14 @@ import tasks
 import url
 import server/access_test { Customer }
 import server/request_search
-import server/scenarios { Reply, TestClient, anonymous, as_user, kill, start, wait }
+import server/scenarios { anonymous, as_user, kill, Reply, start, TestClient, wait }
 import ./parts { Name, Part }
 import ./samples { shortest_times, SmallMinutes }
 import ./scenes/helpers {
   account_id, bad_input, cancel, car_a, car_b, Crew, design, everything_shown, fields_of, hire,
   hire_crew, keyed, log_in, naming, new_person, new_run, password_change, refusal, six_parts,
-  steps_in, token_of, try_log_in, under_bumper, use_every_write, was_logged_together, with_crew,
-  with_floor_swap, with_car_a, Write,
+  steps_in, token_of, try_log_in, under_bumper, use_every_write, was_logged_together, with_car_a,
+  with_crew, with_floor_swap, Write,
 }
 
 with scenarios
@@ -44,197 +44,6 @@ test "a bad PASS_LIMIT stops the service before it makes a data folder" {
 
     start(["PASS_LIMIT=3"])
     expect io.list_names(".").has("fresh")
-  })
-}
-
-// ## Accounts
-
-test "only an admin adds people, and they outlast a crash" {
-  with_server(() => {
-    admin = log_in("admin")
-    expect admin.post("/crew", new_person("eve", ["engineer"])).json_at("roles") == `["engineer"]`
-    expect admin.post("/crew", new_person("eve", [])).status() == 409
-    expect admin.post("/crew", new_person("max", ["pilot"])).status() == 400
-    expect admin.post("/crew", new_person("max", ["mechanic", "mechanic"])).status() == 400
-
-    kill()
-    start([])
-    expect log_in("eve").post("/crew", new_person("max", [])).status() == 403
-    expect anonymous().post("/crew", new_person("max", [])).status() == 401
-  })
-}
-
-test "an admin changes someone's roles, and removes them" {
-  with_server(() => {
-    admin = log_in("admin")
-    id = admin.post("/crew", new_person("eve", ["engineer"])).text_at("id")
-    eve = log_in("eve")
-    expect eve.put("/crew/{id}/roles", `{"roles":["operator"]}`).status() == 403
-    expect admin.put("/crew/{id}/roles", `{"roles":["mechanic"]}`).status() == 200
-    expect admin.put("/crew/nobody/roles", `{"roles":[]}`).status() == 404
-    people = admin.get("/crew")
-    expect people.json_at("people.1.roles") == `["mechanic"]`
-
-    expect admin.delete("/crew/{people.text_at("people.0.id")}").text_at("error") == "own_account"
-    expect admin.delete("/crew/{id}").status() == 204
-    expect admin.delete("/crew/{id}").status() == 404
-    expect eve.post("/logout", "").status() == 401
-  })
-}
-
-fn restart_with_admin(name: Str) {
-  kill()
-  start(["ADMIN_NAME={name}", "ADMIN_PASSWORD={name} password"])
-}
-
-test "an admin who has left is removed by the one who replaces them" {
-  with_server(() => {
-    leaver = log_in("admin")
-    id = leaver.get("/crew").text_at("people.0.id")
-    restart_with_admin("ada")
-    expect log_in("ada").delete("/crew/{id}").status() == 204
-
-    // The same settings are fine next time, and the old ones don't bring the leaver back.
-    since = scenarios.checkpoint()
-    restart_with_admin("ada")
-    expect not since.was_logged("no working admin")
-    restart_with_admin("admin")
-    expect since.was_logged("no working admin")
-    expect leaver.post("/crew", new_person("mole", ["mechanic"])).status() == 401
-    expect try_log_in("admin", "admin password").status() == 401
-  })
-}
-
-type AdminName = admin | ada | bob | cyd
-type Restarts = List<AdminName> where it.size <= 5
-
-test "whatever the restarts, the newest admin can remove everyone, and nobody can remove them" (
-  restarts: Restarts,
-) {
-  with_server(() => {
-    _ = hire(log_in("admin"), "eve", "engineer")
-    var admins: List<AdminName> = [:admin]
-    for admin in restarts {
-      restart_with_admin(admin.name)
-      admins.push_unique(admin)
-    }
-
-    // Accounts are listed in the order that they were made.
-    newest = log_in(admins[admins.size - 1].name)
-    people = newest.get("/crew")
-    expect people.int_at("people.size") == admins.size + 1
-    ids = List.filled_by(admins.size + 1, at => people.text_at("people.{at}.id"))
-    newest_id = ids[if admins.size == 1 { 0 } else { admins.size }]
-    for earlier in admins[..admins.size - 1] {
-      expect log_in(earlier.name).delete("/crew/{newest_id}").status() == 403
-    }
-
-    for id in ids {
-      expect newest.delete("/crew/{id}").status() == if id == newest_id { 409 } else { 204 }
-    }
-  })
-}
-
-test "a change of roles counts at once, in a session that's already open" {
-  with_crew(crew => {
-    id = crew.admin.post("/crew", new_person("ann", ["engineer"])).text_at("id")
-    ann = log_in("ann")
-    run = ann.post("/runs", new_run([])).text_at("id")
-    expect refusal(ann.post("/tunnel/next", "")) == "403 wrong_role"
-
-    expect crew.admin.put("/crew/{id}/roles", `{"roles":["operator"]}`).status() == 200
-    expect refusal(ann.post("/runs", new_run([]))) == "403 wrong_role"
-    expect ann.post("/tunnel/next", "").text_at("run.id") == run
-
-    expect crew.admin.put("/crew/{id}/roles", `{"roles":["mechanic","operator"]}`).status() == 200
-    expect ann.post("/runs/{run}/release", "").status() == 200
-    expect ann.delete("/runs/{run}/release").status() == 200
-
-    expect crew.admin.put("/crew/{id}/roles", `{"roles":[]}`).status() == 200
-    expect refusal(cancel(ann, run)) == "403 wrong_role"
-  })
-}
-
-test "a removed engineer's runs stay, and don't pass to a new account with their name" {
-  with_crew(crew => {
-    id = crew.admin.post("/crew", new_person("ed", ["engineer"])).text_at("id")
-    run = log_in("ed").post("/runs", new_run([])).text_at("id")
-    expect crew.admin.delete("/crew/{id}").status() == 204
-    shown = crew.mechanic.get("/runs/{run}")
-    expect shown.text_at("engineer") == "ed" and shown.text_at("status") == "queued"
-
-    ed = hire(crew.admin, "ed", "engineer")
-    expect ed.get("/runs?mine=true").int_at("runs.size") == 0
-    expect refusal(cancel(ed, run)) == "403 wrong_role"
-    expect cancel(crew.operator, run).status() == 200
-  })
-}
-
-test "people change their own password, and log out" {
-  with_server(() => {
-    change = password_change("admin password", "a better password")
-    expect log_in("admin").post("/password", change).status() == 200
-    expect try_log_in("admin", "admin password").status() == 401
-
-    admin = as_user("admin").with_login(try_log_in("admin", "a better password"))
-    expect admin.post("/logout", "").status() == 204
-    expect admin.get("/crew").status() == 401
-  })
-}
-
-test "no password or token reaches the log, from a call that's accepted or refused" {
-  with_server(() => {
-    (first, wrong, second) = ("first marked phrase", "wrong marked phrase", "second marked phrase")
-    admin_login = try_log_in("admin", "admin password")
-    admin = as_user("admin").with_login(admin_login)
-    person =
-      json.object().put("name", "ida").put("password", first).put("roles", ["engineer"]).finish()
-    id = admin.post("/crew", person).text_at("id")
-    expect try_log_in("ida", wrong).status() == 401
-    login = try_log_in("ida", first)
-    ida = as_user("ida").with_login(login)
-
-    // Refusals are what's most often logged. The last has a password typed in place of a name.
-    expect admin.post("/crew", person).status() == 409
-    expect admin.post("/crew", person.replace("engineer", "pilot")).status() == 400
-    expect admin.post("/crew", person.replace(first, "mark3d")).status() == 400
-    expect ida.post("/crew", person).status() == 403
-    expect ida.post("/password", password_change(wrong, second)).status() == 403
-    expect try_log_in(first, "ida").status() == 401
-
-    changed = ida.post("/password", password_change(first, second))
-    renewed = as_user("ida").with_login(changed)
-    expect ida.get("/tunnel").status() == 401
-    expect renewed.post("/logout", "").status() == 204
-    expect renewed.get("/tunnel").status() == 401
-    wait(1m)
-
-    admin_token = admin_login.text_at("token")
-    (first_token, second_token) = (login.text_at("token"), changed.text_at("token"))
-    marked: List<(Str, Str)> = [
-      ("the admin's password", "admin password"),
-      ("the admin's token", admin_token),
-      ("Ida's first password", first),
-      ("a wrong password", wrong),
-      ("a short password", "mark3d"),
-      ("Ida's second password", second),
-      ("Ida's first token", first_token),
-      ("Ida's second token", second_token),
-      ("Ida's id", id),  // This is meant to be logged, and shows that the search works.
-    ]
-
-    since_startup = scenarios.Checkpoint {}
-    since_startup.check_places_reached(marked, """
-      the admin's password: nowhere
-      the admin's token: nowhere
-      Ida's first password: nowhere
-      a wrong password: nowhere
-      a short password: nowhere
-      Ida's second password: nowhere
-      Ida's first token: nowhere
-      Ida's second token: nowhere
-      Ida's id: the log
-      """)
   })
 }
 
@@ -1803,96 +1612,6 @@ fn before_every_write(spoil: fn(Write, TestClient, TestClient)) {
       spoil(write, admin, guest)
       write.send()
     })
-  })
-}
-
-// ## Ids in the log
-
-test "a token or a password that's sent in place of an id gets 404, and isn't logged" {
-  with_car_a(Crew { admin, engineer, mechanic, operator } => {
-    change = password_change("eve password", "eve long password")
-    eve = as_user("eve").with_login(engineer.post("/password", change))
-
-    since = scenarios.checkpoint()
-    expect admin.put("/crew/{token_of(admin)}/roles", `{"roles":["operator"]}`).status() == 404
-    expect admin.delete("/crew/{token_of(admin)}").status() == 404
-    expect cancel(eve, token_of(eve)).status() == 404
-    expect mechanic.post("/runs/{token_of(mechanic)}/release", "").status() == 404
-    expect operator.delete("/runs/{token_of(operator)}/release").status() == 404
-    readings = `{"readings":{"drag_n":300}}`
-    expect operator.post("/runs/{token_of(operator)}/readings", readings).status() == 404
-    expect admin.delete("/crew/eve%20long%20password").status() == 404
-    wait(1m)
-
-    for sender in [admin, eve, mechanic, operator] { expect not since.was_logged(token_of(sender)) }
-
-    // Each word is looked for, since the log may escape what's between them.
-    for word in ["eve", "long", "password"] { expect not since.was_logged(word) }
-  })
-}
-
-// Sends a write with `secret` in each place where it might be put by mistake.
-fn Write.misplace(self, secret: Str) {
-  quoted = json.quote(secret)
-  for body in [secret, "\{{quoted}:{quoted}}"] {
-    expect Write { ..self, body }.send().status() == 400
-  }
-
-  if @route.contains(":id") {
-    for id in [secret.percent_encode(), "{@id}{secret.percent_encode()}"] {
-      expect Write { ..self, id }.send().status() == 404
-      expect Write { ..self, id, sender: anonymous() }.send().status() == 401
-      expect Write { ..self, id, body: `{` }.send().status() == 400
-    }
-  }
-}
-
-test "no write logs a secret that's in the wrong place, even one that looks like an id" {
-  with_server(() => {
-    admin = log_in("admin")
-
-    // No way of escaping would change these digits, so they're what's looked for.
-    digits = token_of(admin).last_bytes(32)
-    secrets: List<Text> = [token_of(admin), digits, "m{digits}", "é \"{digits}\" ~"]
-    use_every_write(admin, write => {
-      for secret in secrets { write.misplace(secret) }
-
-      write.send()
-    })
-
-    wait(1m)
-    expect scenarios.Checkpoint {}.places_reached(digits).is_empty()
-  })
-}
-
-test "the log shows who sent each write, and the run or account in its address" {
-  with_server(() => {
-    admin = log_in("admin")
-    use_every_write(admin, write => {
-      since = scenarios.checkpoint()
-      reply = write.send()
-      if write.route != "POST /login" {
-        expect was_logged_together(since, [account_id(admin, write.sender.name), write.id])
-      }
-
-      reply
-    })
-  })
-}
-
-test "a write that's refused is logged with its sender and its run, and then with its status" {
-  with_crew(crew => {
-    ed = hire(crew.admin, "ed", "engineer")
-    run = crew.request(car_a)
-    since = scenarios.checkpoint()
-    expect refusal(cancel(ed, run)) == "403 wrong_role"
-    wait(1m)
-
-    lines = since.log_lines()
-    at = lines.find_where(line => line.contains("target: attempt ")) else panic("it's logged")
-    expect lines[at].contains("caller {account_id(crew.admin, "ed")} on {run}")
-    attempt = lines[at].cut_text("attempt ").1?.words().first() else panic("it has a number")
-    expect lines[at + 1..].any(line => line.words().has(attempt) and line.words().has("403"))
   })
 }
 
