@@ -129,7 +129,7 @@ fn check_still_buildable(state: State, corrected: Str) {
   }
 
   for id in state.open_run_ids() {
-    names = state.open_run(id).parts
+    names = state.run(id).parts
     if names.any(name => name == corrected) and not state.fits_together(names) {
       fail conflict("breaks_request", `The parts of run {run} would no longer fit together.`, [
         ("run", id),

@@ -94,7 +94,7 @@ fn check_comparable(state: State, id: Str) {
 
 // Two single-speed runs can be compared at different speeds.
 fn check_shared_speed(state: State, speeds: Speeds, other_id: Str) {
-  other = named_run(state, other_id)
+  other = state.run(other_id)
   if speeds.size == 1 and other.speeds.size == 1 { return }
   if not comparable_speeds(state, other_id, other).any(speed => speeds.has(speed)) {
     fail conflict("no_shared_speed", "The comparison run has none of those speeds.")
@@ -105,10 +105,6 @@ fn check_shared_speed(state: State, speeds: Speeds, other_id: Str) {
 fn comparable_speeds(state: State, id: Str, run: Run) -> List<WindSpeed> {
   is_canceled = status(state, id) is :canceled
   run.speeds.filter(speed => not is_canceled or state.measurement(id, speed) is not none)
-}
-
-fn named_run(state: State, id: Str) -> Run {
-  state.runs.get(id) else panic("a run is never removed")
 }
 
 // The car is left as it is, and the next changeover starts from there.
@@ -157,7 +153,7 @@ fn difference_from(
 data Comparison { run: Text, status: Status, wind_kph: WindSpeed?, difference: Map<Name, Amount>? }
 
 fn compare(state: State, id: Str, run: Run, other_id: Str) -> Comparison {
-  wind_kph = named_run(state, other_id).single_speed()
+  wind_kph = state.run(other_id).single_speed()
   difference = if run.single_speed() is some(own_speed) {
     difference_from(state, only_readings(state, id, run), other_id, wind_kph else own_speed)
   } else {

@@ -72,8 +72,8 @@ pub fn State.part(self, name: Name) -> Part {
   Part { name, design: @catalog.get(name) else panic("a stored name is in the catalog") }
 }
 
-// Returns a run that's in the queue or the tunnel.
-pub fn State.open_run(self, id: Str) -> Run { @runs.get(id) else panic("an open run is stored") }
+// Returns a run, open or ended, whose id has been stored or checked.
+pub fn State.run(self, id: Str) -> Run { @runs.get(id) else panic("a run is never removed") }
 
 // Returns the ids of the runs that are in the queue or the tunnel.
 pub fn State.open_run_ids(self) -> List<Text> {

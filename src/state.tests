@@ -407,8 +407,7 @@ test "a request is open until it's measured or canceled, and no longer" {
   expect broken_rule(before, "olga", state => state.tunnel.end_job()) == rule
   expect broken_rule(before, "olga", state => state.queue.withdraw("second")) == rule
   expect broken_rule(before, "olga", state => state.outcomes.put("second", canceled)) == rule
-  expect broken_rule(before, "eve", state => state.runs.put("third", state.open_run("second")))
-    == rule
+  expect broken_rule(before, "eve", state => state.runs.put("third", state.run("second"))) == rule
 
   // A run can't end before it's requested, or be queued with an outcome.
   expect broken_rule(before, "olga", state => state.outcomes.put("third", canceled)) == rule

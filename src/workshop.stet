@@ -45,7 +45,7 @@ fn view(state: State) -> TunnelView {
   car = state.tunnel.car.keys().sorted()
   job = state.tunnel.job else return TunnelView { car }
   plan = plan_for(state, state.configuration(car), job.run)
-  run = state.open_run(job.run)
+  run = state.run(job.run)
   TunnelView {
     car,
     run: requests.view(state, job.run, run),
@@ -56,7 +56,7 @@ fn view(state: State) -> TunnelView {
 }
 
 fn plan_for(state: State, car: Configuration, run_id: Str) -> Changeover {
-  changeover.plan(car, state.configuration(state.open_run(run_id).parts))
+  changeover.plan(car, state.configuration(state.run(run_id).parts))
 }
 
 fn show_tunnel(_: SignedIn<Text>, request: Request) -> TunnelView {
@@ -110,7 +110,7 @@ fn start(edit state: State, tx: Tx, named: Text?) {
   if state.tunnel.job is not none { fail conflict("tunnel_busy", "A run is already under way.") }
 
   next = if named is some(id) { take_named(edit state, id) } else { take_quickest(edit state) }
-  state.tunnel.start(next.run, state.open_run(next.run).parts)
+  state.tunnel.start(next.run, state.run(next.run).parts)
 }
 
 fn take_quickest(edit state: State) -> Place {
@@ -262,7 +262,7 @@ fn record_readings(
   database.write(request, caller, (state, tx) => {
     access.permit(state, tx, :record_readings)
     check_released(state, id)
-    run = state.open_run(id)
+    run = state.run(id)
     speed = speed_to_record(state, id, run, new.wind_kph)
     state.measurements.insert((id, speed), Measurement { readings: new.readings, at: tx.now })
     if state.speeds_left(id, run).is_empty() {
