@@ -11,7 +11,7 @@ import ./parts { Design, max_fitted, Name }
 import ./queue { Place }
 import ./readings { Readings }
 import ./refusals { bad_field, conflict }
-import ./requests { RunView }
+import ./run_view { RunView }
 import ./runs { Measurement, Outcome, Run, WindSpeed }
 import ./state { database, scans_queue, State }
 import ./writes
@@ -48,7 +48,7 @@ fn view(state: State) -> TunnelView {
   run = state.run(job.run)
   TunnelView {
     car,
-    run: requests.view(state, job.run, run),
+    run: run_view.of(state, job.run, run),
     steps: plan.steps().map(step => Step { action: step.action, part: step.part.name }),
     minutes: plan.minutes(),
     speeds_left: state.speeds_left(job.run, run),
@@ -270,7 +270,7 @@ fn record_readings(
       state.tunnel.end_job()
     }
 
-    http.json_of(200, requests.view(state, id, run))
+    http.json_of(200, run_view.of(state, id, run))
   })
 }
 
