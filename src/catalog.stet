@@ -5,6 +5,7 @@ import json { Json }
 import server/http { Request, Response, SignedIn }
 import server/verbs { Verbs }
 import ./access
+import ./paging { PageSize }
 import ./parts { Design, Name }
 import ./refusals { conflict, needs_mechanic }
 import ./state { database, scans_queue, State, uncovered_part }
@@ -28,8 +29,6 @@ pub fn stray_covers(state: State) -> List<Text> {
 
   names
 }
-
-pub type PageSize = Int where 1 <= it <= 200
 
 data PartView is Json { name: Text, design: format.Flat<Design> }
 data PartsQuery is http.Query { from: Text = "", limit: PageSize = 50 }

@@ -5,8 +5,8 @@ import settings
 import server/http { Created, Reply, Request, Response, SignedIn }
 import server/verbs { Verbs }
 import ./access
-import ./catalog { PageSize }
 import ./configuration { Configuration }
+import ./paging { PageSize }
 import ./parts { Name, Part }
 import ./refusals { bad_field, conflict }
 import ./run_view { RunView }
