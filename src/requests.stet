@@ -26,6 +26,8 @@ pub fn add_routes(edit router: http.Router<Text>) {
   writes.add(edit router, "POST /runs/:id/cancel", cancel_run)
 }
 
+// ## Requesting a run
+
 data NewRun is Json {
   parts: PartNames,
   wind_kph: WindSpeed? = none,
@@ -107,6 +109,8 @@ fn comparable_speeds(state: State, id: Str, run: Run) -> List<WindSpeed> {
   run.speeds.filter(speed => not is_canceled or state.measurement(id, speed) is not none)
 }
 
+// ## Canceling
+
 // The car is left as it is, and the next changeover starts from there.
 fn cancel_run(caller: SignedIn<Text>, request: Request, id: Str) -> Response {
   database.write(request, caller, (state, tx) => {
@@ -119,6 +123,8 @@ fn cancel_run(caller: SignedIn<Text>, request: Request, id: Str) -> Response {
     http.json_of(200, run_view.of(state, id, run))
   })
 }
+
+// ## Showing and listing runs
 
 fn show_run(_: SignedIn<Text>, request: Request, id: Str) -> RunView {
   database.read(request, state => run_view.of(state, id, error.found(state.runs.get(id))))

@@ -26,6 +26,8 @@ pub fn add_routes(edit router: http.Router<Text>) {
   writes.add(edit router, "POST /runs/:id/readings", record_readings)
 }
 
+// ## Showing the tunnel and the queue
+
 data Step is Json { action: Action, part: Name }
 
 // `steps` and `minutes` are what's left of the changeover.
@@ -75,6 +77,8 @@ fn show_queue(_: SignedIn<Text>, request: Request) -> QueueView {
     QueueView { waiting }
   })
 }
+
+// ## Starting a run
 
 data NextRun is Json { run: Text? = none }
 
@@ -134,6 +138,8 @@ fn take_named(edit state: State, id: Str) -> Place {
     ])
   }
 }
+
+// ## Steps
 
 // Any step that's possible is accepted, whether or not it was planned, since the record has to
 // follow the real car.
@@ -225,6 +231,8 @@ spec fn has_fitted(state: State, test: fn(Design) -> Bool) -> Bool {
   any name in state.tunnel.car { state.catalog.row(name) is some(design) and test(design) }
 }
 
+// ## Releases
+
 // Matching parts aren't enough by themselves, since someone may still be working on the car.
 fn release(caller: SignedIn<Text>, request: Request, id: Str) -> Response {
   database.write(request, caller, (state, tx) => {
@@ -250,6 +258,15 @@ fn hand_back(caller: SignedIn<Text>, request: Request, id: Str) -> Response {
     http.json_of(200, view(state))
   })
 }
+
+fn check_released(state: State, id: Str) {
+  _ = error.found(state.runs.get(id))
+  if not (state.tunnel.has_run(id) and state.tunnel.is_released()) {
+    fail conflict("not_released", "That run isn't released to the operator.")
+  }
+}
+
+// ## Readings
 
 data NewReadings is Json { wind_kph: WindSpeed? = none, readings: Readings }
 
@@ -288,11 +305,4 @@ fn speed_to_record(state: State, id: Str, run: Run, given: WindSpeed?) -> WindSp
   }
 
   speed
-}
-
-fn check_released(state: State, id: Str) {
-  _ = error.found(state.runs.get(id))
-  if not (state.tunnel.has_run(id) and state.tunnel.is_released()) {
-    fail conflict("not_released", "That run isn't released to the operator.")
-  }
 }
