@@ -1,7 +1,8 @@
 // The requests that are waiting, and the choice of which goes next.
 import server/store
 
-// A request is passed over each time a later one is chosen while it waits.
+// A request is passed over each time a later one starts while it waits, whether the service chose
+// that one or an operator named it.
 pub data Place { run: Text, pass_limit: Size, times_passed: Size = 0 }
 
 pub type Queue { pub readonly places: List<Place> = [] }  // oldest first
@@ -25,7 +26,7 @@ pub fn Queue.withdraw(edit self, run: Str) {
 
 // Takes out the request with the shortest changeover that can go next. `minutes` has the length of
 // each one's changeover.
-pub fn Queue.take_next(edit self, minutes: [Int]) -> Place {
+pub fn Queue.take_quickest(edit self, minutes: [Int]) -> Place {
   require not @places.is_empty() and minutes.size == @places.size
   claim is_turn(old @places, @places, (old self).choose(minutes), result)
 
@@ -64,19 +65,19 @@ fn Queue.take_at(edit self, position: Size) -> Place {
   taken
 }
 
-// Whether the queue has changed as it should when the request at `chosen` goes next.
-spec fn is_turn(was: [Place], now: [Place], chosen: Int, taken: Place) -> Bool {
-  if not (0 <= chosen < was.size and now.size == was.size - 1) { return false }
+// Whether the queue has changed as it should when the request at `position` goes next.
+spec fn is_turn(was: [Place], now: [Place], position: Int, taken: Place) -> Bool {
+  if not (0 <= position < was.size and now.size == was.size - 1) { return false }
 
-  // The chosen request leaves, and those ahead of it have each been passed over once more.
-  leaves = taken == was[chosen] and now[chosen..] == was[chosen + 1..]
-  is_counted = every at in 0..chosen {
+  // That request leaves, and those ahead of it have each been passed over once more.
+  leaves = taken == was[position] and now[position..] == was[position + 1..]
+  is_counted = every at in 0..position {
     now[at].run == was[at].run
       and now[at].pass_limit == was[at].pass_limit
       and now[at].times_passed == was[at].times_passed + 1
   }
 
-  // Nobody waits forever: whichever is chosen, everyone who's left is one turn closer.
+  // Nobody waits forever: whichever goes, everyone who's left is one turn closer.
   all_closer = every at, place in was {
     place == taken or any now_at in 0..now.size {
       now[now_at].run == place.run and most_turns(now[now_at], now_at) == most_turns(place, at) - 1

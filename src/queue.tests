@@ -6,7 +6,7 @@ fn order(requests: [(Str, Int)], pass_limit: Size) -> Text {
   for (run, _) in requests { queue.add(run, pass_limit) }
 
   while not queue.places.is_empty() {
-    taken.add(queue.take_next(queue.places.map(place => minutes[place.run])).run)
+    taken.add(queue.take_quickest(queue.places.map(place => minutes[place.run])).run)
   }
 
   taken
@@ -45,7 +45,7 @@ test "no request is overtaken more often than its limit, or lost" (events: List<
       :turn(seed) => if not queue.places.is_empty() {
         // Newer requests tend to be quicker, which is the worst case for the old ones.
         minutes = List.filled_by(queue.places.size, at => (Int(seed) * at) % 3 - at)
-        taken.push(queue.take_next(minutes).run.to_int() else panic("runs are numbers"))
+        taken.push(queue.take_quickest(minutes).run.to_int() else panic("runs are numbers"))
       }
       :name(n) => if not queue.places.is_empty() {
         run = queue.places[Int(n) % queue.places.size].run

@@ -1,4 +1,5 @@
-// Error responses whose messages name parts. The names are sent to the caller, and aren't logged.
+// The refusals that routes share, and how each is sent. A message may name a part, a slot or a run.
+// Those names are sent to the caller, and aren't logged.
 import error { Error }
 import json
 import server/http { Request, Response }

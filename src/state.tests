@@ -170,7 +170,7 @@ test "a correction doesn't make a request impossible until it has ended" {
   var before = with_car()
   add_run(edit before, "first", ["floor-b", "wing"])
   if each(false, true) {
-    before.tunnel.start(before.queue.take_next([0]).run, ["floor-b", "wing"])
+    before.tunnel.start(before.queue.take_quickest([0]).run, ["floor-b", "wing"])
   }
 
   expect broken_rule(before, "max", state => describe(edit state, "wing", "tail")) is none
@@ -187,7 +187,7 @@ test "a run that starts is counted against each request ahead of it" {
   expect broken_rule(
     before,
     "max",
-    state => state.tunnel.start(state.queue.take_next([9, 1]).run, []),
+    state => state.tunnel.start(state.queue.take_quickest([9, 1]).run, []),
   ) is none
   expect broken_rule(before, "max", state => state.tunnel.start("second", []))
     == "a run that starts is counted against each request ahead of it"
@@ -208,7 +208,7 @@ fn with_queue() -> State {
   var state = with_car()
   for id in ["first", "second", "third"] { add_run(edit state, id, []) }
 
-  state.tunnel.start(state.queue.take_next([9, 1, 9]).run, [])
+  state.tunnel.start(state.queue.take_quickest([9, 1, 9]).run, [])
   state
 }
 
@@ -253,7 +253,7 @@ test "a pass is only counted when a later run starts" {
 
   expect broken_rule(before, "eve", state => cancel(edit state, each("first", "second"))) is none
   broken =
-    broken_rule(before, "eve", state => cancel(edit state, state.queue.take_next([9, 1]).run))
+    broken_rule(before, "eve", state => cancel(edit state, state.queue.take_quickest([9, 1]).run))
   expect broken == keeps_place
 }
 
@@ -292,7 +292,7 @@ test "a run that starts leaves the queue" {
 fn with_job(requested: List<Name> = ["floor-a", "bumper"], speeds: Speeds = [140]) -> State {
   var state = with_car()
   add_run(edit state, "first", requested, speeds: speeds)
-  state.tunnel.start(state.queue.take_next([0]).run, ["floor-a", "bumper"])
+  state.tunnel.start(state.queue.take_quickest([0]).run, ["floor-a", "bumper"])
   state
 }
 
@@ -519,7 +519,7 @@ test "only a mechanic or an operator starts a run" {
   rule = "only a mechanic or an operator starts a run"
   var before = with_car()
   add_run(edit before, "first", [])
-  expect allowed(before, rule, state => state.tunnel.start(state.queue.take_next([0]).run, []))
+  expect allowed(before, rule, state => state.tunnel.start(state.queue.take_quickest([0]).run, []))
     == ["max", "olga"]
 }
 

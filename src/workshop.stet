@@ -82,6 +82,8 @@ fn show_queue(_: SignedIn<Text>, request: Request) -> QueueView {
 
 data NextRun is Json { run: Text? = none }
 
+// The body may be left out, but an empty one isn't JSON. So it's taken twice: as bytes, to see if
+// there is one, and as a `NextRun` that's only read if so.
 fn start_next(
   caller: SignedIn<Text>,
   request: Request,
@@ -122,7 +124,7 @@ fn take_quickest(edit state: State) -> Place {
 
   car = state.configuration(state.tunnel.car.keys())
   minutes = state.queue.places.map(place => plan_for(state, car, place.run).minutes())
-  state.queue.take_next(minutes)
+  state.queue.take_quickest(minutes)
 }
 
 // Naming a run overrides the minutes, but not anyone's pass limit.

@@ -11,6 +11,7 @@ pub fn add<Caller: Verified<Text>, Inputs: record of Input>(
   route: Route<Caller, Inputs>,
   handler: concurrent fn(Caller, ..Inputs) -> Response fails error.Error | json.Error,
 ) {
+  // The router keeps `handler` after this call returns, which Stet only allows if it's declared.
   from handler
 
   router.writes(route.planned, call => {
