@@ -7,7 +7,7 @@ import server/verbs { Verbs }
 import ./access
 import ./paging { PageSize }
 import ./parts { Design, Name }
-import ./refusals { conflict, needs_mechanic }
+import ./refusals { bad_field, conflict, needs_mechanic }
 import ./state { database, scans_queue, State, uncovered_part }
 import ./writes
 
@@ -48,7 +48,7 @@ fn list_parts(_: SignedIn<Text>, request: Request, query: PartsQuery) -> PartsPa
 fn describe_part(caller: SignedIn<Text>, request: Request, name: Str, design: Design) -> Response {
   database.write(request, caller, (state, tx) => {
     access.permit(state, tx, :describe_part)
-    _ = error.check_field("name", Name.of(name), "must be 1 to 64 of a-z, 0-9, - and _")
+    check_name(name)
     check_room(state, name)
     before = copy state
     old_slot = before.catalog.get(name)?.slot
@@ -67,6 +67,11 @@ fn describe_part(caller: SignedIn<Text>, request: Request, name: Str, design: De
     status: u16 = if old_slot is none { 201 } else { 200 }
     http.json_of(status, PartView { name, design: format.Flat(design) })
   })
+}
+
+// A `Name` parameter would give 404. Decoding gives a 400 with the words of `Name`'s own rule.
+fn check_name(name: Str) {
+  _ = json.decode<Name>(json.quote(name)) catch e { fail bad_field("name", e.reason_as_sentence()) }
 }
 
 fn check_room(state: State, name: Str) {

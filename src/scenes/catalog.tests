@@ -29,7 +29,9 @@ test "a part with a bad name, time or covered slot is refused" {
     expect refusal(misspelled) == "400 unknown_slot" and misspelled.text_at("field") == "covers[1]"
     covers_itself = engineer.put("/parts/floor-c", design("floor", 1, ["floor"]))
     expect covers_itself.status() == 400 and covers_itself.contains("can't cover its own slot")
-    expect engineer.put("/parts/Skirt", design("sill", 1)).text_at("field") == "name"
+    bad_name = engineer.put("/parts/Skirt", design("sill", 1))
+    expect bad_input(bad_name) == "400 name"
+    expect bad_name.text_at("message") == "name: must be 1 to 64 of a-z, 0-9, - and _"
     expect engineer.put("/parts/skirt", design("Sill", 1)).text_at("field") == "slot"
     expect engineer.put("/parts/skirt", design("sill", 0)).text_at("field") == "fit_minutes"
   })
