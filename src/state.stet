@@ -1,5 +1,5 @@
 // The stored data, and the rules that every change to it has to follow.
-part buildable, known_slots, measuring, pass_limit, uncovering
+part rules/buildable, rules/known_slots, rules/measuring, rules/pass_limit, rules/uncovering
 
 import json { Json }
 import server/http
