@@ -1,5 +1,27 @@
-// What `State.rules` asks of the parts on the car, and of those in an open request.
+// The rules that the parts on the car fit together, and so do those of each open request.
 part of state
+
+fn buildable_rules(before: State, after: State, edit tx: Tx) {
+  // The rules on steps take one part at a time, and don't look at changes to the catalog.
+  none_corrected = after.catalog.all_old_rows(before.catalog, _ => false)
+  car_fits = (after.tunnel.car == before.tunnel.car and none_corrected)
+    or after.fits_together(after.tunnel.car.keys())
+  tx.guard_rule("the parts on the car fit together", car_fits)
+
+  new_requests_fit =
+    after.runs.all_new_values(before.runs, run => run.parts, names => after.fits_together(names))
+  requests_fit = new_requests_fit and after.catalog.all_changes(before.catalog, (name, was, _) => {
+    was is none or after.requests_fit_with(name)
+  })
+
+  tx.guard_rule("the parts of an open request fit together", requests_fit)
+  if not tx.skips_proof {
+    spec was_valid = before.runs_are_in_one_place() and before.all_can_be_built()
+    proved require if was_valid { car_fits }
+    proved require if was_valid { requests_fit }
+    proved require if was_valid { after.all_can_be_built() }
+  }
+}
 
 // The rules and the routes both call this, so only its claim would notice a slip.
 pub fn State.fits_together(self, names: [Name]) -> Bool {

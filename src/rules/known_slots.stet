@@ -1,7 +1,29 @@
-// What `State.rules` asks of the slots that parts cover. If no part goes in one, then it's
-// misspelled or has been renamed, and the part that's really under the cover looks free to come
-// off.
+// The rules on slots. If a part covers one that no part goes in, then that's misspelled or has been
+// renamed, and the part that's really under the cover looks free to come off.
 part of state
+
+fn slot_rules(before: State, after: State, edit tx: Tx) {
+  slots_known = after.catalog.all_changes(before.catalog, (_, was, now) => {
+    (if now is some(design) { design.covers.all(slot => after.has_slot(slot)) } else { true })
+      and (if was is some(design) { after.stray_cover(design.slot) is none } else { true })
+  })
+
+  kept_slots_known = tx.keeps_rule("a covered slot has a part that goes in it", slots_known)
+  proved require kept_slots_known
+  if not tx.skips_proof {
+    proved require if before.covers_known_slots() { after.covers_known_slots() }
+  }
+
+  is_mechanic = before.has_role(tx.user_id, :mechanic)
+  may_open = is_mechanic
+    or after.catalog.all_new_values(
+      before.catalog,
+      design => design.slot,
+      slot => before.has_slot(slot),
+    )
+  kept_may_open = tx.keeps_rule("only a mechanic opens a slot", may_open)
+  proved require kept_may_open
+}
 
 pub fn State.has_slot(self, slot: Name) -> Bool {
   claim result == @is_known(slot)

@@ -1,5 +1,54 @@
-// How to find a run's readings, and what `State.rules` asks of them.
+// The rules on readings and outcomes, and how to find a run's readings.
 part of state
+
+fn measuring_rules(before: State, after: State, edit tx: Tx) {
+  outcomes_stay = after.outcomes.all_old_rows(before.outcomes, _ => false)
+  kept_outcomes_stay = tx.keeps_rule("an outcome is never changed or removed", outcomes_stay)
+  proved require kept_outcomes_stay
+
+  readings_stay = after.measurements.all_old_rows(before.measurements, _ => false)
+  kept_readings_stay = tx.keeps_rule("readings are never changed or removed", readings_stay)
+  proved require kept_readings_stay
+
+  none_old =
+    after.outcomes.all_changes(before.outcomes, (_, _, outcome) => outcome?.old_readings is none)
+  kept_none_old = tx.keeps_rule("new readings aren't saved in an outcome", none_old)
+  proved require kept_none_old
+
+  is_operator = before.has_role(tx.user_id, :operator)
+  was_released = after.measurements.all_changes(before.measurements, ((id, _), _, _) => {
+    is_operator and before.released_run() == id
+  })
+
+  kept_was_released =
+    tx.keeps_rule("readings come from an operator, for the run that's released", was_released)
+  proved require kept_was_released
+
+  as_requested = after.measurements.all_changes(before.measurements, ((id, speed), _, _) => {
+    before.is_set_up_for(id, speed)
+  })
+
+  tx.guard_rule("readings are for a requested speed, with the requested parts", as_requested)
+
+  endings_match = after.outcomes.all_changes(
+    before.outcomes,
+    (id, _, _) => after.ending_matches_readings(id),
+  )
+    and after.measurements.all_changes(
+      before.measurements,
+      ((id, _), _, _) => after.ending_matches_readings(id),
+    )
+  tx.guard_rule("a run is measured just when each of its speeds has readings", endings_match)
+  if not tx.skips_proof {
+    spec was_in_order = before.runs_are_in_one_place()
+      and before.job_is_as_requested()
+      and before.is_measured_when_complete()
+    proved require if was_in_order { as_requested }
+    proved require if was_in_order { endings_match }
+    proved require if was_in_order { keeps_readings(before, after) }
+    proved require if was_in_order { after.is_measured_when_complete() }
+  }
+}
 
 // Use this and not the table, which doesn't have the readings from before there were sweeps.
 pub fn State.measurement(self, id: Str, speed: WindSpeed) -> Measurement? {

@@ -1,6 +1,49 @@
-// What `State.rules` asks of a change to the queue, and the proof that this is enough to keep the
-// pass limit over any number of changes.
+// The rules on the queue and on starting a run, and the proof that they keep the pass limit over
+// any number of changes.
 part of state
+
+fn queue_rules(before: State, after: State, edit tx: Tx) {
+  if started_run(before, after) is some(started) {
+    is_counted = counts_passes(before.queue, after.queue, started)
+    kept_is_counted =
+      tx.keeps_rule("a run that starts is counted against each request ahead of it", is_counted)
+    proved require kept_is_counted
+  }
+
+  places_stay = keeps_places(before, after)
+  tx.guard_rule("a request is queued once, and keeps its place, limit and count", places_stay)
+  if not tx.skips_proof {
+    proved require if before.runs_are_in_one_place() { places_stay }
+    proved require if before.runs_are_in_one_place() { after.runs_are_in_one_place() }
+
+    // This follows from the rules above, and is what `nobody_is_passed_too_often` starts from.
+    prove if before.runs_are_in_one_place() { is_fair_change(before, after) }
+  }
+
+  is_mechanic = before.has_role(tx.user_id, :mechanic)
+  is_operator = before.has_role(tx.user_id, :operator)
+  may_start = started_run(before, after) is none or is_mechanic or is_operator
+  kept_may_start = tx.keeps_rule("only a mechanic or an operator starts a run", may_start)
+  proved require kept_may_start
+}
+
+// The queue, the tunnel and the outcomes only have stored runs, and none of those twice.
+pub spec fn State.runs_are_in_one_place(self) -> Bool {
+  @queue.places.all_distinct(place => place.run)
+    and (every place in @queue.places {
+      @runs.row(place.run) is not none
+        and @outcomes.row(place.run) is none
+        and place.run != @tunnel.job?.run
+    })
+    and (if @tunnel.job is some(job) {
+      @runs.row(job.run) is not none and @outcomes.row(job.run) is none
+    })
+    and (every id: Text {
+      if @outcomes.row(id) is not none { @runs.row(id) is not none }
+    })
+}
+
+pub proof fn new_state_has_no_stray_run() { claim State {}.runs_are_in_one_place() }
 
 fn started_run(before: State, after: State) -> Text? {
   job = try after.tunnel.job

@@ -1,6 +1,20 @@
-// What `State.rules` asks of a description that doesn't come from a mechanic. The steps go by the
-// catalog, so a part that's wrongly uncovered there looks free to come off.
+// The rule that only a mechanic uncovers a part. The steps go by the catalog, so a part that's
+// wrongly uncovered there looks free to come off.
 part of state
+
+fn uncovering_rules(before: State, after: State, edit tx: Tx) {
+  is_mechanic = before.has_role(tx.user_id, :mechanic)
+  may_uncover = is_mechanic
+    or after.catalog.all_changes(
+      before.catalog,
+      (name, _, _) => uncovered_part(before, after, name) is none,
+    )
+  kept_may_uncover = tx.keeps_rule("only a mechanic uncovers a part", may_uncover)
+  proved require kept_may_uncover
+  if not tx.skips_proof {
+    proved require is_mechanic or keeps_covers(before, after)
+  }
+}
 
 // Returns a part that has lost a cover because this one dropped a slot from its covers, or moved.
 // Only for a move does it read every part.
