@@ -16,10 +16,9 @@ fn buildable_rules(before: State, after: State, edit tx: Tx) {
 
   tx.guard_rule("the parts of an open request fit together", requests_fit)
   if not tx.skips_proof {
-    spec was_valid = before.runs_are_in_one_place() and before.all_can_be_built()
-    proved require if was_valid { car_fits }
-    proved require if was_valid { requests_fit }
-    proved require if was_valid { after.all_can_be_built() }
+    proved require if before.runs_are_in_one_place() and before.all_can_be_built() {
+      car_fits and requests_fit and after.all_can_be_built()
+    }
   }
 }
 

@@ -40,13 +40,14 @@ fn measuring_rules(before: State, after: State, edit tx: Tx) {
     )
   tx.guard_rule("a run is measured just when each of its speeds has readings", endings_match)
   if not tx.skips_proof {
-    spec was_in_order = before.runs_are_in_one_place()
-      and before.job_is_as_requested()
-      and before.is_measured_when_complete()
-    proved require if was_in_order { as_requested }
-    proved require if was_in_order { endings_match }
-    proved require if was_in_order { keeps_readings(before, after) }
-    proved require if was_in_order { after.is_measured_when_complete() }
+    proved require if before.runs_are_in_one_place()
+        and before.job_is_as_requested()
+        and before.is_measured_when_complete() {
+      as_requested
+        and endings_match
+        and keeps_readings(before, after)
+        and after.is_measured_when_complete()
+    }
   }
 }
 
