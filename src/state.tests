@@ -180,6 +180,9 @@ test "a correction doesn't make a request impossible until it has ended" {
   expect broken_rule(before, "max", state => describe(edit state, "wing", "floor")) is none
 }
 
+const was_waiting = "a run that starts was waiting, and those ahead of it still are"
+const keeps_place = "a request is queued once, and keeps its place, limit and count"
+
 test "a run that starts is counted against each request ahead of it" {
   var before = with_car()
   for id in ["first", "second"] { add_run(edit before, id, []) }
@@ -189,19 +192,34 @@ test "a run that starts is counted against each request ahead of it" {
     "max",
     state => state.tunnel.start(state.queue.take_quickest([9, 1]).run, []),
   ) is none
-  expect broken_rule(before, "max", state => state.tunnel.start("second", []))
-    == "a run that starts is counted against each request ahead of it"
+  expect broken_rule(before, "max", state => state.tunnel.start("second", [])) == keeps_place
+
+  uncounted = broken_rule(before, "max", state => {
+    state.queue.withdraw("second")
+    state.tunnel.start("second", [])
+  })
+
+  expect uncounted == keeps_place
 }
 
 test "a run that has ended doesn't start again" {
   var before = with_car()
   add_run(edit before, "first", [])
   cancel(edit before, "first")
-  expect broken_rule(before, "max", state => state.tunnel.start("first", []))
-    == "a run that starts is counted against each request ahead of it"
+  expect broken_rule(before, "max", state => state.tunnel.start("first", [])) == was_waiting
 }
 
-const keeps_place = "a request is queued once, and keeps its place, limit and count"
+test "a run doesn't start by canceling the requests ahead of it" {
+  var before = with_car()
+  for id in ["first", "second"] { add_run(edit before, id, []) }
+
+  broken = broken_rule(before, "olga", state => {
+    cancel(edit state, "first")
+    state.tunnel.start(state.queue.take_quickest([0]).run, [])
+  })
+
+  expect broken == was_waiting
+}
 
 // "second" has passed "first" over, and is in the tunnel. "first" and "third" are waiting.
 fn with_queue() -> State {

@@ -4,10 +4,10 @@ part of state
 
 fn queue_rules(before: State, after: State, edit tx: Tx) {
   if started_run(before, after) is some(started) {
-    is_counted = counts_passes(before.queue, after.queue, started)
-    kept_is_counted =
-      tx.keeps_rule("a run that starts is counted against each request ahead of it", is_counted)
-    proved require kept_is_counted
+    was_waiting = starts_from_queue(before.queue, after.queue, started)
+    kept_was_waiting =
+      tx.keeps_rule("a run that starts was waiting, and those ahead of it still are", was_waiting)
+    proved require kept_was_waiting
   }
 
   places_stay = keeps_places(before, after)
@@ -50,11 +50,11 @@ fn started_run(before: State, after: State) -> Text? {
   if job.run == before.tunnel.job?.run { none } else { job.run }
 }
 
-fn counts_passes(before: Queue, after: Queue, started: Str) -> Bool {
+// `keeps_places` counts the passes. But it would let a run start that wasn't in the queue, or end
+// the requests that it passes.
+fn starts_from_queue(before: Queue, after: Queue, started: Str) -> Bool {
   position = before.places.find_where(place => place.run == started) else return false
-  before.places[..position].all(was => {
-    after.places.any(now => now.run == was.run and now.times_passed > was.times_passed)
-  })
+  before.places[..position].all(ahead => after.places.any(place => place.run == ahead.run))
 }
 
 // Whether the queue has the requests that still wait, and then only ones that this change made.
