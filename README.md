@@ -1,41 +1,28 @@
 # Wind Tunnel Run Order
 
-An HTTP service that gives a wind tunnel crew its next run and the parts changes for it. Engineers
-request runs. The service picks the one with the shortest changeover from the car as it stands,
-without passing anyone over too often, and lists the steps. Mechanics confirm each step and release
-the run, the operator records its readings, and the engineer sees them beside a comparison run's.
-A run can sweep several wind speeds on one fit of the car, and the operator can name the run that
-goes next.
+This HTTP service tells a wind tunnel's crew which run goes next, and which parts to change for it.
+It orders engineers' requests so that less time goes on refitting the car.
 
-## Running it
+1. An **engineer** requests a run, giving a wind speed and every part that the car should have.
+2. The service picks the request with the shortest *changeover* from the car as it stands, and lists
+   the steps. Each part goes in a *slot*, which is a place on the car, and may *cover* other slots.
+   A bumper that covers the floor has to come off before any floor panel can.
+3. A **mechanic** confirms each step, and then *releases* the run to the operator.
+4. The **operator** records the readings. The engineer sees them, and their difference from any
+   comparison run that they asked for.
+
+It makes three promises. A run is released only when the confirmed parts match its request, no step
+removes a part that's still covered, and a request is passed over only a set number of times.
+[All three are proved](#whats-proved-and-whats-tested).
+
+## Starting it
 
     stet build
     ADMIN_NAME=admin ADMIN_PASSWORD='a long password' tmp/main
 
-| Setting | Default | Meaning |
-|-|-|-|
-| `ADMIN_NAME`, `ADMIN_PASSWORD` | | The first account, which adds the others. Restart with a name that's never been used to add another admin, who can remove the earlier ones |
-| `PASS_LIMIT` | 3 | How many times a new request may be passed over. 0 is first come, first served |
-| `HOST`, `PORT` | 127.0.0.1, 8080 | Where it listens |
-| `HOSTS` | | The host names that it answers to, once it's deployed |
-| `DATA` | data | The folder for its data |
-| `STET_MEMORY` | the container's or the machine's | Its memory limit, such as `2G` |
-
-Runs are kept for ever, and they're all kept in memory as well as on disk. 256 MB holds about 7,000
-of the largest requests, or the readings of about 130 of the largest sweeps (20 speeds of 500
-channels). The log warns when half of the limit is in use, and at three quarters, writes that add
-data get 507 and save nothing. Reads go on working, though one that shows a very large sweep may
-get 503. Canceling runs frees nothing, so restart with a higher `STET_MEMORY`, on a larger machine
-if need be, and send the writes again. A full disk also gives 507, and the log says which it was. In
-that case, make room on `DATA`'s disk.
-
-The log has an `audit: attempt` line for each signed-in write, with a number and the sender's account
-id. If its address names a run or an account, a `target: attempt` line has those and that id too.
-Anything else that's sent as an id is left out, since it may be a token or a password. Both lines
-come before the write, and if that's refused, a later line has its number and the status.
-
-Data from before there were sweeps opens as it is. Back it up first if you may want to go back, since
-the older build can't read the runs that this one saves.
+It listens on port 8080, and keeps its data in the folder `data`. Leave it running, and paste the
+next three examples into `bash` in another terminal, in order. They need `python3`, `curl` 7.82 or
+later, and a service that has no data yet.
 
 ## A first run
 
@@ -152,7 +139,7 @@ before any later one can.
 | `GET /parts` | signed in | Lists the parts |
 | `POST /runs` | engineer | Requests a run: every one of its `parts`, either `wind_kph` or a `sweep_kph` of 2 to 20 different speeds, and optionally `compare_to` and `note` |
 | `GET /runs`, `GET /runs/:id` | signed in | Shows runs, newest first, with their `points` and `comparison`. `?mine=true` lists your own |
-| `POST /runs/:id/cancel` | its engineer, operator | Cancels a run. Once it's released, only an operator can |
+| `POST /runs/:id/cancel` | its engineer, operator | Cancels a run. While it's released, only an operator can |
 | `GET /queue` | signed in | Lists the waiting requests, oldest first, with how often each was passed over |
 | `GET /tunnel` | signed in | Shows the `car`, the current `run`, the `steps` and `minutes` that are left, and the run's `speeds_left` |
 | `POST /tunnel/next` | mechanic, operator | Chooses the next run, and starts its changeover. Only an operator may name the `run` |
@@ -202,93 +189,143 @@ half of the memory limit is in use. A different write under a used key gets 409 
 same call is a new write, so a late `POST /runs` queues a second run. Before you retry that late,
 check whether the first one was saved, as with `GET /runs?mine=true`.
 
+## Keeping it running
+
+These environment variables are its settings.
+
+| Setting | Default | Meaning |
+|-|-|-|
+| `ADMIN_NAME`, `ADMIN_PASSWORD` | | The first account, which adds the others. Restart with a name that's never been used to add another admin, who can remove the earlier ones |
+| `PASS_LIMIT` | 3 | How many times a new request may be passed over. 0 is first come, first served |
+| `HOST`, `PORT` | 127.0.0.1, 8080 | Where it listens |
+| `HOSTS` | | The host names that it answers to, once it's deployed |
+| `DATA` | data | The folder for its data |
+| `STET_MEMORY` | the container's or the machine's | Its memory limit, such as `2G` |
+
+### Memory and disk
+
+Runs are kept for ever, and they're all kept in memory as well as on disk. 256 MB holds about 7,000
+of the largest requests. The log warns when half of the limit is in use, and at three quarters,
+writes that add data get 507 and save nothing. Reads go on working, though one that shows a very
+large sweep may get 503. Canceling runs frees nothing, so restart with a higher `STET_MEMORY`, on a
+larger machine if need be, and send the writes again. A full disk also gives 507, and the log says
+which it was. In that case, make room on `DATA`'s disk.
+
+**Idempotency keys take memory too.** In a trial at 256 MB, with sweeps of 20 speeds and 500
+channels, the first 507 came in the 147th sweep without keys. With a key on each speed's readings,
+it came in the 54th.
+
+**`GET /healthz` says `ok` even while nothing can be saved.** It only shows that the service is
+answering, so watch the log and the replies to writes as well.
+
+### The log
+
+The log has an `audit: attempt` line for each signed-in write, with a number and the sender's account
+id. If its address names a run or an account, a `target: attempt` line has those and that id too.
+Anything else that's sent as an id is left out, since it may be a token or a password. Both lines
+come before the write, and if that's refused, a later line has its number and the status.
+
+### Older data
+
+Data from before there were sweeps opens as it is. Back it up first if you may want to go back, since
+the older build can't read the runs that this one saves.
+
 ## What's proved, and what's tested
+
+`stet prove --thorough` checks the proofs, and `stet test --thorough --scripts` runs the tests.
+[NOTES.md](NOTES.md) lists the rules, and [AGENTS.md](AGENTS.md) says where things are in the code.
 
 The proofs are about the service's records, which are the catalog and the steps that mechanics
 confirm, and not the real car. They assume that the server library and its store work as documented,
 and that only this service has written the data.
 
-**Proved for every route.** These are also checked as each change is saved, apart from a request's
+### The three promises
+
+These are proved for every route, including any that's added later.
+
+1. **A run is released only when the confirmed parts are exactly the requested ones.** The car
+   doesn't change while it's released.
+2. **No step removes a part while another still covers it.** Nor is one accepted that fits a part
+   under another or into a taken slot. Both go by the catalog at that moment.
+3. **A request is passed over only a set number of times.** It joins the back of the queue when it's
+   made, and never again. It keeps its place and its pass limit, and is counted as passed over just
+   when a later run starts. So however long it waits, no more later runs start than its limit allows.
+
+### Also proved for every route
+
+The service also checks these and the three promises as it saves each change, apart from a request's
 count staying within its pass limit.
-- A run is released only when the confirmed parts are exactly the requested ones, and the car doesn't
-  change while it's released.
-- No step is accepted that removes a covered part, or fits one under another or into a taken slot,
-  going by the catalog at that moment.
-- The parts on the car, and those of each open request, are in the catalog and fit together, even
-  after a correction: no two share a slot, and none cover each other in a ring.
-- No change makes a part cover a slot that no part goes in. If an older build saved such a cover, it
-  stays until someone corrects it.
-- Only a mechanic puts a part in a slot that no part went in just before, or makes a part stop
-  covering another.
-- A request joins the back of the queue when it's made, and never again. It keeps its place and its
-  pass limit, and is counted as passed over just when a later run starts. So however long it waits,
-  no more later runs start than its limit allows.
-- A request stays in the queue or the tunnel until it's measured or canceled, and no longer.
-- Only a mechanic changes the car or releases a run. Only an operator records readings or hands the
-  car back. Only an admin gives out roles.
-- Only an engineer or a mechanic describes a part, and only a mechanic or an operator starts a run.
-- Only an engineer requests a run, and it's saved under their own account. Only they or an operator
-  can cancel it, and only an operator while it's released.
-- A request and its readings never change once they're saved, and its comparison run exists.
-- A speed gets readings once at most, only if the run asked for it, and only while that run is
-  released with exactly its parts on the car.
-- A run ends as measured just when each of its speeds has readings.
 
-**Proved of single functions,** for the calls that don't panic. It's only tested that the routes call
-these with the right values, and send their answers.
-- A set of parts from the catalog is refused just when two share a slot, or some cover each other in
-  a ring.
-- The check on an engineer's correction finds a part that would lose a cover, if there is one, and
-  never one that wouldn't.
-- Each step of a plan is possible when its turn comes, the plan ends with exactly the wanted parts,
-  and a wanted part comes off only if it's in the way of another step.
-- A plan's minutes are the sum of its steps' minutes, and no other steps get there sooner.
-- While the mechanics have the car, any possible step is accepted, up to the car's quota, and moves
-  just that part. A run whose parts match can be released.
-- When the service chooses, it takes the quickest request that passes nobody over too often, or the
-  oldest of those that tie.
-- Each start, chosen or named, brings every waiting request one run closer to the latest turn that it
-  can get.
-- Only an operator can name a run, and no other run starts in its place. While the tunnel is free,
-  they can name any waiting run that passes nobody over too often.
-- A refused start, named or not, changes nothing.
-- A run is shown as `released` just while it's the one that has been released in the tunnel, with
-  the car ready for it.
-- A run is shown with its parts, and a point for each speed in the order requested, with the readings
-  and the time that were saved for that speed. It's shown as `measured` just when every point has
-  readings. Only a single-speed run has a speed and readings outside its points.
-- A point has a difference just when its run and the comparison run both have readings at that speed.
-  It's this run's reading minus the other's, for just the channels that both have.
-- Only a single-speed run also has a difference in its `comparison`, once both sides have readings.
-  Against a sweep, that's the same as its point's. Against another single-speed run, it's there
-  **even if their speeds differ**.
-- Readings are taken for the speed that the operator gave, or for a single-speed run's own if they
-  gave none. They're refused over their speed just when a sweep's give none, or it wasn't requested
-  or has readings already.
-- The speeds that are left are just those without readings.
+- **Parts.** Those on the car, and those of each open request, are in the catalog and fit together,
+  even after a correction: no two share a slot, and none cover each other in a ring. No change makes
+  a part cover a slot that no part goes in, though an older build may have saved such a cover.
+- **Requests.** A request never changes once it's saved, and its comparison run exists. It stays in
+  the queue or the tunnel until it's measured or canceled, and no longer.
+- **Readings.** A speed gets readings once at most, only if the run asked for it, and only while that
+  run is released with exactly its parts on the car. They never change afterward. A run ends as
+  measured just when each of its speeds has readings.
+- **Roles.**
+  - Only an admin gives out roles.
+  - Only an engineer requests a run, and it's saved under their own account. Only they or an operator
+    can cancel it, and only an operator while it's released.
+  - Only an engineer or a mechanic describes a part. Only a mechanic puts one in a slot that no part
+    went in just before, or makes a part stop covering another.
+  - Only a mechanic or an operator starts a run, and only a mechanic changes the car or releases a run.
+  - Only an operator records readings or hands the car back.
 
-**Only tested:**
-- That the routes accept what's fair, save what was sent, give a new request the limit in
-  `PASS_LIMIT`, and time each waiting request from the car as it is. Generated days of work, with
+### Proved of single functions
+
+These hold for the calls that don't panic. It's only tested that the routes call these functions with
+the right values, and send their answers.
+
+- **Parts.** A set of parts from the catalog is refused just when two share a slot, or some cover each
+  other in a ring. The check on an engineer's correction finds a part that would lose a cover, if
+  there is one, and never one that wouldn't.
+- **Plans.** Each step is possible when its turn comes, the plan ends with exactly the wanted parts,
+  and a wanted part comes off only if it's in the way of another step. A plan's minutes are the sum
+  of its steps' minutes, and no other steps get there sooner.
+- **Starts.** When the service chooses, it takes the quickest request that passes nobody over too
+  often, or the oldest of those that tie. Only an operator can name a run, and no other starts in its
+  place. While the tunnel is free, they can name any waiting run that passes nobody over too often.
+  Each start brings every waiting request one run closer to the latest turn that it can get, and a
+  refused start changes nothing.
+- **Steps.** While the mechanics have the car, any possible step is accepted, up to the car's quota,
+  and moves just that part. A run whose parts match can be released.
+- **Readings.** They're taken for the speed that the operator gave, or for a single-speed run's own if
+  none was given. They're refused over their speed just when a sweep's give none, or it wasn't
+  requested or has readings already. The speeds that are left are just those without readings.
+- **Showing a run.** It's shown with its parts, and a point for each speed in the order requested, with
+  the readings and the time that were saved for that speed. Only a single-speed run has a speed and
+  readings outside its points. It's `released` just while it's the one that has been released in the
+  tunnel, with the car ready for it, and `measured` just when every point has readings.
+- **Differences.** A point has one just when its run and the comparison run both have readings at that
+  speed. It's this run's reading minus the other's, for just the channels that both have. Only a
+  single-speed run also has one in its `comparison`, once both sides have readings. Against a sweep,
+  that's the same as its point's. Against another single-speed run, it's there **even if their
+  speeds differ**.
+
+### Only tested
+
+- **Whole days of work.** The routes accept what's fair, save what was sent, give a new request the
+  limit in `PASS_LIMIT`, and time each waiting request from the car as it is. Generated days, with
   sweeps, named starts, corrections, cancellations and restarts, are compared with a model that
   tries every sequence of steps.
-- That a run shows its sender's name and the right status apart from `released` and `measured`, and
-  that a refusal of a set of parts names one that's at fault.
-- That a request gives one speed or a sweep, which runs it may name, the order of the refusals about
-  speeds, and the order of `speeds_left`.
-- Which bodies name a run, the order of a named start's refusals, and which request a `pass_limit`
-  message gives.
-- That a run from before there were sweeps opens as one point, using files that the older build wrote.
-- That a description has to give every field, that `needs_mechanic` comes after the other refusals,
-  and that a refused description changes nothing.
-- That no password or token reaches the log, even in place of an id, and that the log shows a write's
-  sender and its run or account. The compiler also lets no module but src/main.stet write to the log,
-  though that limit doesn't cover the server library's lines or standard output.
-- That each write refuses a query, an unknown field or a malformed body, and then changes nothing.
-- That no request causes a panic.
-- Signing in, and who may read and manage accounts.
-- Callers who act at the same time, and crashes, power cuts and retries, including a key's one day.
-- The quotas, and the largest sizes. With 500 requests of 200 parts waiting, choosing the next run
+- **What a call may send.** A request gives one speed or a sweep, and can only be compared with a run
+  that suits it. A description gives every field. A start names a run only by its `run` field. Each
+  write refuses a query, an unknown field or a malformed body, and then changes nothing.
+- **Refusals.** They come in the order that's documented, and name a part or a request that's at
+  fault. A refused description changes nothing.
+- **The rest of what's shown.** A run has its sender's name, and the right status when that isn't
+  `released` or `measured`. `speeds_left` is in the order requested.
+- **Accounts.** People can sign in, only they can read, and only an admin manages accounts.
+- **The log.** It shows a write's sender and its run or account. No password or token reaches it, even
+  in place of an id. The compiler also lets no module but src/main.stet write to the log, though that
+  limit doesn't cover the server library's lines or standard output.
+- **Failures.** No request causes a panic. The tests also cover callers who act at the same time,
+  crashes, power cuts and retries, including a key's one day.
+- **Older data.** A run from before there were sweeps opens as one point, from files that the older
+  build wrote.
+- **The quotas and the largest sizes.** With 500 requests of 200 parts waiting, choosing the next run
   takes 0.4 to 2 s, depending on the machine. Correcting a part that they all name takes about as
   long. When an engineer moves a part to another slot, the whole catalog is read, which adds 0.6 s
   at 100,000 parts (slow/full_catalog.sh). Other writes wait for all of these. Recording a speed of
