@@ -120,7 +120,7 @@ fn ModelRun.only_speed(self) -> Int? {
 
 fn ModelRun.only_drag(self) -> Int? { @drags.get(try @only_speed()) }
 
-// Each method makes one call, and expects the answer that SPEC.md and NOTES.md give.
+// Each method makes one call, and expects the answer that SPEC.md, README.md and NOTES.md give.
 data Model { catalog: List<Part>, car: Int = 0, runs: List<ModelRun> = [], limit: Int }
 
 fn Model.current(self) -> Int? {
