@@ -24,6 +24,8 @@ proof fn covered_is_deeper(outer: Part, inner: Part, parts: [Part]) {
   }
 
   left = parts.filter(each => is_covered(each, parts))
+
+  // Without a ring, some part is uncovered, so fewer are left.
   prove if has_no_ring(parts) { not is_ring(Group { parts }.parts) }
   if left.size < parts.size { covered_is_deeper(outer, inner, left) }
 }
